@@ -1,0 +1,82 @@
+// A suffix tree of words, over every sentence of every result.
+//
+// It's built from the top down, by dividing each node's suffixes by their next word. That way the
+// parts which can't give a label are never built: suffixes that begin with filler, branches that
+// too few results share, and whatever lies deeper than the longest label. The work is at most the
+// number of words times that depth.
+
+import ./corpus { Corpus, Place, TermId }
+
+pub data Limits { max_words: Size, min_results: Size }
+
+// The path from the root to a node spells a phrase of `depth` words, of which the node's own edge
+// has those after `parent_depth`. `places` says where the phrase occurs, in the order of the text.
+pub data Node { parent_depth: Size, depth: Size, places: List<Place> }
+
+// Returns the tree's nodes without its root, each after its parent.
+pub fn build(corpus: Corpus, limits: Limits) -> List<Node> {
+  root = Node { parent_depth: 0, depth: 0, places: starting_places(corpus) }
+  var nodes = children(corpus, root, limits), next = 0
+  while next < nodes.size {
+    nodes.append(children(corpus, nodes[next], limits))
+    next += 1
+  }
+
+  nodes
+}
+
+// Returns the results that these places are in, once each. The places have to be in order.
+pub fn owners(places: [Place]) -> List<Size> {
+  var found = List<Size>()
+  for place in places {
+    if found.last() != place.owner { found.push(place.owner) }
+  }
+
+  found
+}
+
+fn starting_places(corpus: Corpus) -> List<Place> {
+  var places = List<Place>()
+  for owner, sentences in corpus.results {
+    for sentence, words in sentences {
+      for start, word in words {
+        if corpus.role(word) != :filler { places.push(Place { owner, sentence, start }) }
+      }
+    }
+  }
+
+  places
+}
+
+fn children(corpus: Corpus, parent: Node, limits: Limits) -> List<Node> {
+  if parent.depth >= limits.max_words { return [] }
+
+  var nodes = List<Node>()
+  for _, places in by_next_word(corpus, parent.places, parent.depth) {
+    if owners(places).size < limits.min_results { continue }
+
+    var depth = parent.depth + 1
+    while depth < limits.max_words and have_same_word(corpus, places, depth) { depth += 1 }
+    nodes.push(Node { parent_depth: parent.depth, depth, places })
+  }
+
+  nodes
+}
+
+// Divides suffixes by the word that follows their first `depth`, and drops those that end there.
+fn by_next_word(corpus: Corpus, places: [Place], depth: Size) -> Map<TermId, List<Place>> {
+  var branches = Map<TermId, List<Place>>()
+  for place in places {
+    if corpus.suffix(place).get(depth) is some(word) {
+      branches.get_or_insert(word, []).push(place)
+    }
+  }
+
+  branches
+}
+
+// Whether all of these suffixes go on past `depth` words, and with the same word.
+fn have_same_word(corpus: Corpus, places: [Place], depth: Size) -> Bool {
+  word = corpus.suffix(places[0]).get(depth) else return false
+  places.all(place => corpus.suffix(place).get(depth) == word)
+}
