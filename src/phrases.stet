@@ -1,0 +1,52 @@
+// Turns the suffix tree's nodes into phrases that could label a folder, and scores them.
+
+import ./corpus { Corpus, Place, Role, TermId }
+import ./suffix_tree { Node }
+
+// Three content words. Were there no ceiling, a paragraph that two results copied from each other
+// would outrank a topic that many of them share.
+const max_weight = 6
+
+// `owners` lists the results that contain the phrase, and `places` says where.
+pub data Phrase { words: List<TermId>, weight: Size, owners: List<Size>, places: List<Place> }
+
+// Length times reach.
+pub fn Phrase.score(self) -> Int { @weight * @owners.size }
+
+// Returns the phrases that are fit to be labels, best first. Of two with the same score, the longer
+// comes first, and then the one that the results mention first.
+pub fn ranked(corpus: Corpus, nodes: [Node]) -> List<Phrase> {
+  var phrases = nodes.filter_map(node => phrase_of(corpus, node))
+  phrases.sort_by(phrase => {
+    first = phrase.places[0]
+    (-phrase.score(), -phrase.words.size, first.owner, first.sentence, first.start)
+  })
+
+  phrases
+}
+
+// Returns the node's phrase without any filler at its end, unless no content word is left.
+fn phrase_of(corpus: Corpus, node: Node) -> Phrase? {
+  path = corpus.suffix(node.places[0])[..node.depth]
+  last = try path.find_last_where(word => corpus.role(word) != :filler)
+
+  // If the whole edge is filler, what's left belongs to a node above, and occurs in more places.
+  if last < node.parent_depth { return none }
+
+  words = path[..last + 1]
+  if not words.any(word => corpus.role(word) == :content) { return none }
+
+  Phrase {
+    words,
+    weight: min(words.sum(word => points(corpus.role(word))), max_weight),
+    owners: suffix_tree.owners(node.places),
+    places: node.places,
+  }
+}
+
+// A query word counts for a little, since "paper crane" is a better label than "paper".
+table points(role: Role) -> Size {
+  :filler  => 0
+  :query   => 1
+  :content => 2
+}

@@ -1,0 +1,39 @@
+import ./samples { corpus_of }
+
+// Lists the phrases in order, each with its score.
+fn scored(texts: [Str]) -> List<Text> {
+  corpus = corpus_of(texts)
+  nodes = suffix_tree.build(corpus, suffix_tree.Limits { max_words: 5, min_results: 2 })
+  ranked(corpus, nodes).map(phrase => {
+    "{phrase.words.map(id => corpus.terms[id].key).join(" ")}: {phrase.score()}"
+  })
+}
+
+test "a longer phrase scores more, up to three content words" {
+  expect scored(["w x y z", "w x y z"]) == ["w x y z: 12", "x y z: 12", "y z: 8", "z: 4"]
+}
+
+test "a phrase scores once for each result, however often that repeats it" {
+  expect scored(["x. x. x. y", "x. y", "y"]) == ["y: 6", "x: 4"]
+}
+
+test "a query word counts half, and filler counts nothing" {
+  expect scored(["paper crane", "paper crane"]) == ["paper crane: 6"]
+  expect scored(["bird of prey", "bird of prey"]) == ["bird of prey: 8", "prey: 4"]
+}
+
+test "filler and query words alone make no phrase" {
+  expect scored(["the crane of a crane", "the crane of a crane"]) == []
+}
+
+test "filler is cut from the end of a phrase" {
+  expect scored(["nest of the x", "nest of the y"]) == ["nest: 4"]
+}
+
+test "cutting filler off doesn't leave a second copy of a phrase, with fewer results" {
+  expect scored(["nest of x", "nest of y", "nest"]) == ["nest: 6"]
+}
+
+test "a tie goes to the longer phrase, and then to the earlier one" {
+  expect scored(["z. y. w x", "y. z. w x", "y. z", "y. z"]) == ["w x: 8", "z: 8", "y: 8", "x: 4"]
+}
