@@ -1,0 +1,45 @@
+fn phrases_in(owner_lists: [List<Size>]) -> List<Phrase> {
+  owner_lists.map(owners => Phrase { words: [], weight: 2, owners, places: [] })
+}
+
+fn outline(clusters: [Cluster]) -> List<Text> {
+  clusters.map(cluster => "phrases {cluster.ranks.sorted()} in {cluster.members.list()}")
+}
+
+fn merged(owner_lists: [List<Size>], percent: OverlapPercent = 50) -> List<Text> {
+  outline(merge(candidates(phrases_in(owner_lists), 100), percent))
+}
+
+test "phrases with the same results count once toward the limit" {
+  expect outline(candidates(phrases_in([[0, 1], [0, 1], [2, 3], [4, 5], [0, 1]]), 2))
+    == ["phrases [0, 1, 4] in [0, 1]", "phrases [2] in [2, 3]"]
+}
+
+test "phrases that share more than half of their results merge" {
+  expect merged([[0, 1, 2], [1, 2, 3]]) == ["phrases [0, 1] in [0, 1, 2, 3]"]
+}
+
+test "exactly half isn't enough, even if that is all of the smaller one" {
+  expect merged([[0, 1, 2, 3], [2, 3]]) == ["phrases [0] in [0, 1, 2, 3]", "phrases [1] in [2, 3]"]
+}
+
+test "the caller chooses the share" {
+  expect merged([[0, 1, 2], [1, 2, 3]], 66).size == 1
+  expect merged([[0, 1, 2], [1, 2, 3]], 67).size == 2
+  expect merged([[0, 1], [1, 2], [3, 4]], 0).size == 2
+}
+
+test "a chain of similar phrases doesn't join its two ends" {
+  expect merged([[0, 1, 2], [1, 2, 3], [2, 3, 4], [3, 4, 5]])
+    == ["phrases [0, 1] in [0, 1, 2, 3]", "phrases [2, 3] in [2, 3, 4, 5]"]
+}
+
+test "a cluster that grows to be like another merges with it, and keeps the better place" {
+  expect merged([[0, 1, 2, 3], [8, 9], [2, 3, 4], [1, 2, 4]])
+    == ["phrases [0, 2, 3] in [0, 1, 2, 3, 4]", "phrases [1] in [8, 9]"]
+}
+
+test "a phrase that is like two clusters joins the better one" {
+  expect merged([[0, 1, 2], [2, 3, 4], [1, 2, 3]])
+    == ["phrases [0, 2] in [0, 1, 2, 3]", "phrases [1] in [2, 3, 4]"]
+}
