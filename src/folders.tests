@@ -1,0 +1,35 @@
+import ./samples { corpus_of, results_of, words }
+import ./suffix_tree
+
+// Makes one folder of all the phrases that these results share.
+fn folder_of(texts: [Str]) -> Folder {
+  corpus = corpus_of(texts)
+  nodes = suffix_tree.build(corpus, suffix_tree.Limits { max_words: 5, min_results: 2 })
+  [cluster] = clusters.merge(clusters.candidates(phrases.ranked(corpus, nodes), 100), 0)
+    else panic("these results should form one cluster")
+
+  Folder.of(cluster, phrases.ranked(corpus, nodes), corpus, results_of(texts))
+}
+
+test "a phrase isn't listed again in parts" {
+  expect folder_of(["sandhill crane migration", "sandhill crane migration"])
+    == Folder { phrases: [words("sandhill crane migration")], members: [0, 1], score: 10 }
+}
+
+test "part of a phrase is listed if a member depends on it, and scores for just that member" {
+  expect folder_of(["paper folding", "paper folding", "paper"])
+    == Folder { phrases: [words("paper folding"), words("paper")], members: [0, 1, 2], score: 10 }
+}
+
+test "a phrase with other content words is listed, though it adds no member and no score" {
+  expect folder_of(["paper crane. origami crane", "origami crane. paper crane"])
+    == Folder { phrases: [words("paper crane"), words("origami crane")], members: [0, 1], score: 6 }
+}
+
+test "the label is the best phrase, as it's most often written" {
+  expect folder_of(["NEW YORK", "New York", "new york", "New York"]).label() == "New York"
+}
+
+test "of two spellings that are as common, the earlier is used" {
+  expect folder_of(["Origami", "origami"]).label() == "Origami"
+}
