@@ -21,7 +21,7 @@ pub data Folder {
 pub fn Folder.label(self) -> Text { @phrases[0].join(" ") }
 
 // `results` is what the corpus was made from, and `phrases` is what the cluster's ranks refer to.
-pub fn Folder.of(
+pub fn from_cluster(
   cluster: Cluster,
   phrases: [Phrase],
   corpus: Corpus,

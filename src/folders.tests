@@ -8,7 +8,7 @@ fn folder_of(texts: [Str]) -> Folder {
   [cluster] = clusters.merge(clusters.candidates(phrases.ranked(corpus, nodes), 100), 0)
     else panic("these results should form one cluster")
 
-  Folder.of(cluster, phrases.ranked(corpus, nodes), corpus, results_of(texts))
+  from_cluster(cluster, phrases.ranked(corpus, nodes), corpus, results_of(texts))
 }
 
 test "a phrase isn't listed again in parts" {

@@ -1,0 +1,77 @@
+import ./src/samples { results_of, words }
+
+const cranes = [
+  "Whooping crane. A tall wading bird of the marsh",
+  "Tower crane rental. Heavy lifting for construction",
+  "How to fold a paper crane. Origami for beginners",
+  "Sandhill crane. The wading bird of the prairie",
+  "Mobile crane. Heavy lifting on wheels",
+  "The paper crane. Origami in Japan",
+  "Stephen Crane",
+  "A wading bird in origami. Paper crane",
+]
+
+fn grouped(texts: [Str], options: Options = Options {}) -> Grouping {
+  group(results_of(texts), words("crane"), words("a for how in of on the to"), options)
+}
+
+fn outline(grouping: Grouping) -> List<Text> {
+  grouping.folders.map(folder => "{folder.label()} {folder.members}") + ["{grouping.leftovers}"]
+}
+
+test "birds, paper and machines get a folder each, and the folders overlap" {
+  expect grouped(cranes) == Grouping {
+    folders: [
+      Folder { phrases: [words("wading bird")], members: [0, 3, 7], score: 12 },
+      Folder { phrases: [words("paper crane"), words("Origami")], members: [2, 5, 7], score: 9 },
+      Folder { phrases: [words("Heavy lifting")], members: [1, 4], score: 8 },
+    ],
+    leftovers: [6],
+  }
+}
+
+test "the members of a folder that isn't returned are left over" {
+  expect outline(grouped(cranes, Options { max_folders: 1 }))
+    == ["wading bird [0, 3, 7]", "[1, 2, 4, 5, 6]"]
+
+  expect outline(grouped(cranes, Options { max_folders: 0 })) == ["[0, 1, 2, 3, 4, 5, 6, 7]"]
+}
+
+test "the options reach their stages" {
+  expect outline(grouped(cranes, Options { max_words: 1 }))
+    == ["wading [0, 3, 7]", "paper [2, 5, 7]", "Heavy [1, 4]", "[6]"]
+
+  expect outline(grouped(cranes, Options { min_results: 3 }))
+    == ["wading bird [0, 3, 7]", "paper crane [2, 5, 7]", "[1, 4, 6]"]
+
+  expect outline(grouped(cranes, Options { overlap_percent: 30 }))
+    == ["wading bird [0, 2, 3, 5, 7]", "Heavy lifting [1, 4]", "[6]"]
+
+  expect outline(grouped(cranes, Options { max_candidates: 1 }))
+    == ["wading bird [0, 3, 7]", "[1, 2, 4, 5, 6]"]
+}
+
+test "no results give no folders" {
+  expect grouped([]) == Grouping { folders: [], leftovers: [] }
+}
+
+test "results with no sentences, no words or nothing in common are left over" {
+  results = [SearchResult { sentences: [] }] + results_of(["", "heron", "hoist"])
+  expect outline(group(results, [], [])) == ["[0, 1, 2, 3]"]
+}
+
+test "results that share only filler, query words and punctuation are left over" {
+  expect outline(grouped(["The Crane , of the CRANE", "the crane , of the crane"])) == ["[0, 1]"]
+}
+
+test "the same words on both sides of a sentence boundary don't make a phrase" {
+  expect outline(grouped(["heavy lifting", "heavy lifting", "heavy. lifting"], Options {
+    overlap_percent: 99,
+  })) == ["heavy lifting [0, 1]", "heavy [0, 1, 2]", "[]"]
+}
+
+test "a page and its copy don't outrank a topic" {
+  page = "one two three four five six seven eight nine ten eleven twelve"
+  expect outline(grouped([page, page] + List.filled(7, "heron"), Options { max_candidates: 2 }))
+    == ["heron [2, 3, 4, 5, 6, 7, 8]", "one two three four five [0, 1]", "[]"]
+}
