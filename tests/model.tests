@@ -1,0 +1,209 @@
+// Compares the package with a slow, plain version that has no tree and tries every phrase, and
+// checks the rules in NOTES.md on the same searches.
+
+import phrasefolders { Folder, Grouping, Options, SearchResult }
+import random
+
+// Few words, so that results often share phrases. They're ASCII, which keeps the model simple.
+const vocabulary: List<Text> = [
+  "crane", "Crane", "the", "THE", "of", ",", "bird", "Bird", "paper", "fold", "tower", "lift",
+  "nest",
+]
+
+const query: List<Text> = ["CRANE", "of"]
+const filler: List<Text> = ["The", "of"]
+
+// A phrase in lower case, and each way that it's written, in the order of the text.
+data Shared { words: List<Text>, spellings: List<List<Text>>, members: List<Size> }
+
+data Pile { ranks: List<Size>, members: List<Size> }
+
+fn lower(words: [Text]) -> List<Text> { words.map(word => word.lower_ascii()) }
+fn is_filler(word: Str) -> Bool { word is "the" | "of" | "," }
+fn is_content(word: Str) -> Bool { not is_filler(word) and word != "crane" }
+
+fn Shared.weight(self) -> Int {
+  min(6, 2 * @words.count(word => is_content(word)) + @words.count(word => word == "crane"))
+}
+
+fn runs(item: SearchResult, max_words: Int) -> List<List<Text>> {
+  var found = List<List<Text>>()
+  for sentence in item.sentences {
+    for start in 0..sentence.size {
+      for size in 1..=min(max_words, sentence.size - start) {
+        found.push(sentence[start..start + size])
+      }
+    }
+  }
+
+  found
+}
+
+fn shared_phrases(results: [SearchResult], options: Options) -> List<Shared> {
+  var seen = Map<List<Text>, Shared>()
+  for index, item in results {
+    for run in runs(item, options.max_words) {
+      words = lower(run)
+      edit phrase = seen.get_or_insert(words, Shared { words, spellings: [], members: [] })
+      phrase.spellings.push(run)
+      phrase.members.push_unique(index)
+    }
+  }
+
+  fit = seen.values().filter(phrase => {
+    phrase.members.size >= options.min_results
+      and phrase.words.any(word => is_content(word))
+      and not is_filler(phrase.words[0])
+      and not is_filler(phrase.words[phrase.words.size - 1])
+  })
+
+  // A phrase that always goes on in the same way is left to the longer one.
+  whole = fit.filter(phrase => not fit.any(longer => {
+    longer.words.size > phrase.words.size
+      and longer.words[..phrase.words.size] == phrase.words
+      and longer.spellings.size == phrase.spellings.size
+  }))
+
+  whole.sorted_by(phrase => (-phrase.weight() * phrase.members.size, -phrase.words.size))
+}
+
+fn mostly_same(a: [Size], b: [Size], options: Options) -> Bool {
+  both = a.count(member => b.has(member))
+  100 * both > options.overlap_percent * a.size and 100 * both > options.overlap_percent * b.size
+}
+
+fn piles(phrases: [Shared], options: Options) -> List<Pile> {
+  var member_lists = List<List<Size>>(), done = List<Pile>()
+  for phrase in phrases { member_lists.push_unique(phrase.members) }
+  for members in member_lists.first_items(options.max_candidates) {
+    var pile = Pile { ranks: [], members }
+    for rank, phrase in phrases {
+      if phrase.members == members { pile.ranks.push(rank) }
+    }
+
+    while done.find_where(other => mostly_same(other.members, pile.members, options)) is some(at) {
+      other = done.remove(at)
+      pile.ranks = (pile.ranks + other.ranks).sorted()
+      for member in other.members { pile.members.push_unique(member) }
+    }
+
+    done.push(pile)
+    done.sort_by(each_pile => each_pile.ranks[0])
+  }
+
+  done
+}
+
+fn folder_of(pile: Pile, phrases: [Shared]) -> Folder {
+  var listed = List<Shared>()
+  for rank in pile.ranks {
+    phrase = phrases[rank]
+    adds_member = phrase.members.any(member => not listed.any(other => other.members.has(member)))
+    repeats =
+      phrase.words.any(word => is_content(word) and listed.any(other => other.words.has(word)))
+    if adds_member or not repeats { listed.push(phrase) }
+  }
+
+  Folder {
+    phrases: listed.map(phrase => {
+      phrase.spellings.sorted_by(one => -phrase.spellings.count(other => other == one))[0]
+    }),
+    members: pile.members.sorted(),
+    score: pile.members.sum(member => {
+      listed.filter(phrase => phrase.members.has(member))[0].weight()
+    }),
+  }
+}
+
+fn plain_grouping(results: [SearchResult], options: Options) -> Grouping {
+  phrases = shared_phrases(results, options)
+  ranked =
+    piles(phrases, options).map(pile => folder_of(pile, phrases)).sorted_by(folder => -folder.score)
+  folders = copy ranked.first_items(options.max_folders)
+  positions = List.filled_by(results.size, index => Size(index))
+  Grouping {
+    folders,
+    leftovers: positions.filter(index => not folders.any(folder => folder.members.has(index))),
+  }
+}
+
+// Makes up to 15 results, of which some copy a sentence from an earlier one.
+fn search(edit rng: random.Rng) -> List<SearchResult> {
+  var results = List<SearchResult>(), written = List<List<Text>>()
+  for _ in 0..rng.below(16) {
+    var sentences = List<List<Text>>()
+    for _ in 0..rng.below(4) {
+      if rng.below(5) == 0 and rng.choice(written) is some(earlier) {
+        sentences.push(earlier)
+      } else {
+        sentences.push(List.filled_by(rng.below(8), _ => vocabulary[rng.below(vocabulary.size)]))
+      }
+    }
+
+    written.extend(sentences)
+    results.push(SearchResult { sentences })
+  }
+
+  results
+}
+
+fn some_options(edit rng: random.Rng) -> Options {
+  if rng.below(3) == 0 { return Options {} }
+
+  Options {
+    max_folders: rng.below(20),
+    max_words: 1 + rng.below(8),
+    min_results: 2 + rng.below(3),
+    overlap_percent: rng.below(100),
+    max_candidates: rng.below(60),
+  }
+}
+
+test "agrees with the plain version" (seed: u32) {
+  var rng = random.new(seed)
+  results = search(edit rng)
+  options = some_options(edit rng)
+  expect phrasefolders.group(results, query, filler, options) == plain_grouping(results, options)
+}
+
+test "keeps the rules" (seed: u32) {
+  var rng = random.new(seed)
+  results = search(edit rng)
+  options = some_options(edit rng)
+  Grouping { folders, leftovers } = phrasefolders.group(results, query, filler, options)
+
+  for index, item in results {
+    contained = runs(item, options.max_words).map(run => lower(run))
+    for folder in folders {
+      expect folder.members.has(index) == folder.phrases.any(phrase => contained.has(lower(phrase)))
+    }
+
+    expect leftovers.has(index) != folders.any(folder => folder.members.has(index))
+  }
+
+  expect folders.size <= options.max_folders
+  for index, folder in folders {
+    for phrase in folder.phrases {
+      expect lower(phrase).any(word => is_content(word))
+      expect folder.members.any(member => runs(results[member], options.max_words).has(phrase))
+    }
+
+    for better in folders[..index] {
+      expect better.score >= folder.score
+      expect not mostly_same(better.members, folder.members, options)
+    }
+  }
+}
+
+test "takes any tokens and any options, and loses no result" (
+  results: [SearchResult],
+  searched: [Text],
+  skipped: [Text],
+  options: Options,
+) {
+  twice = results + results
+  Grouping { folders, leftovers } = phrasefolders.group(twice, searched, skipped, options)
+  for index in 0..twice.size {
+    expect leftovers.has(index) != folders.any(folder => folder.members.has(index))
+  }
+}
