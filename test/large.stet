@@ -1,0 +1,56 @@
+// Groups far more results than a search would return, and prints how long that took.
+
+import phrasefolders { Grouping, SearchResult }
+import random
+
+const result_count = 50_000
+const topics = ["wading bird", "heavy lifting", "paper folding"]
+
+fn words(text: Str) -> List<Text> { text.words().map(word => Text(word)) }
+
+// Common words turn up much more often than rare ones, as they do in real text.
+fn noise(edit rng: random.Rng) -> List<Text> {
+  List.filled_by(14, _ => "word{rng.below(1 + rng.below(1 + rng.below(30_000)))}")
+}
+
+fn timed(name: Str, results: [SearchResult]) -> Grouping {
+  start = Clock.monotonic()
+  grouping = phrasefolders.group(results, ["crane"], ["the"])
+  Console.print("{name}: {Clock.monotonic() - start}")
+  grouping
+}
+
+fn finds_topics_in_noise() -> Bool {
+  var rng = random.new(1)
+  results = List.filled_by(result_count, index => SearchResult {
+    sentences: [words("the {topics[index % 3]}"), noise(edit rng), noise(edit rng)],
+  })
+
+  folders = timed("three topics in noise", results).folders
+  folders.size == 10
+    and folders[..3].map(folder => folder.members.size) == [16_667, 16_667, 16_666]
+    and folders[..3].map(folder => folder.label()) == topics.map(topic => Text(topic))
+}
+
+// Every suffix goes down the same branch, to the tree's full depth.
+fn handles_one_repeated_word() -> Bool {
+  results = List.filled(result_count, SearchResult { sentences: [words("ha ".repeat(30))] })
+  [folder] = timed("one repeated word", results).folders else return false
+  folder.phrases == [words("ha ha ha ha ha")] and folder.members.size == result_count
+}
+
+// Every word begins a phrase, and they all end up in one cluster.
+fn handles_a_copied_book() -> Bool {
+  book = SearchResult { sentences: [List.filled_by(result_count * 5, index => "word{index}")] }
+  [folder] = timed("a book and its copy", [book, book]).folders else return false
+  folder.label() == "word0 word1 word2 word3 word4" and folder.members == [0, 1]
+}
+
+fn main() -> u8 {
+  if finds_topics_in_noise() and handles_one_repeated_word() and handles_a_copied_book() {
+    return 0
+  }
+
+  Log.line("the last of those was grouped wrongly")
+  1
+}
