@@ -10,6 +10,7 @@ import ./src/clusters
 import ./src/corpus
 import ./src/folders
 import ./src/phrases
+import ./src/rules { is_filed, is_ranked, lists }
 import ./src/suffix_tree
 
 pub type SearchResult = corpus.SearchResult
@@ -53,6 +54,15 @@ pub fn group(
   filler: [Text],
   options: Options = Options {},
 ) -> Grouping {
+  // No result is lost, and the leftovers are just those that are in no labeled folder.
+  claim every position: Int {
+    lists(result.leftovers, position)
+      == (0 <= position < results.size and not is_filed(position, result.folders))
+  }
+
+  claim result.folders.size <= options.max_folders
+  claim is_ranked(result.folders)
+
   text = corpus.Corpus.new(results, query, filler)
   limits = suffix_tree.Limits { max_words: options.max_words, min_results: options.min_results }
   shared = phrases.ranked(text, suffix_tree.build(text, limits))
@@ -67,13 +77,24 @@ pub fn group(
 
 // The sort is stable, so a tie goes to the folder with the better label.
 fn best(take all: List<Folder>, count: Size) -> List<Folder> {
+  claim result.size == min(count, (old all).size) and is_ranked(result)
+
   all.sort_by(folder => -folder.score)
   all.truncate(count)
   all
 }
 
 fn leftovers(chosen: [Folder], result_count: Size) -> List<Size> {
+  claim every position: Int {
+    lists(result, position) == (0 <= position < result_count and not is_filed(position, chosen))
+  }
+
   var filed = BitSet.new()
-  for folder in chosen { filed.add_all(BitSet.of(folder.members)) }
+  for done, folder in chosen {
+    invariant every position: Int { filed.has(position) == is_filed(position, chosen[..done]) }
+
+    filed.add_all(BitSet.of(folder.members))
+  }
+
   filed.complement(result_count).list()
 }
