@@ -29,9 +29,21 @@ type Vocabulary {
 }
 
 pub fn Corpus.new(results: [SearchResult], query: [Text], filler: [Text]) -> Corpus {
+  claim result.stands_for(results)
+  claim result.sets_apart(query) and result.sets_apart(filler)
+
   var vocabulary = Vocabulary { query: keys_of(query), filler: keys_of(filler) }
   var numbered = List<List<List<TermId>>>()
-  for item in results { numbered.push(vocabulary.number_sentences(item.sentences)) }
+  for done, item in results {
+    invariant vocabulary.is_sound() and numbered.size == done
+    invariant every word in query { vocabulary.query.has(unicode.name_key(word)) }
+    invariant every word in filler { vocabulary.filler.has(unicode.name_key(word)) }
+    invariant every i in 0..done {
+      sentences_match(numbered[i], results[i].sentences, vocabulary.terms)
+    }
+
+    numbered.push(vocabulary.number_sentences(item.sentences))
+  }
 
   Corpus { results: numbered, terms: vocabulary.terms }
 }
@@ -43,21 +55,47 @@ pub fn Corpus.suffix(self, place: Place) -> [TermId] {
 
 pub fn Corpus.role(self, id: TermId) -> Role { @terms[id].role }
 
-fn keys_of(words: [Text]) -> Set<Text> { Set.of(words.map(word => unicode.name_key(word))) }
+fn keys_of(words: [Text]) -> Set<Text> {
+  claim every word in words { result.has(unicode.name_key(word)) }
+
+  Set.of(words.map(word => unicode.name_key(word)))
+}
 
 fn Vocabulary.number_sentences(edit self, sentences: [List<Text>]) -> List<List<TermId>> {
+  proved require @is_sound()
+  claim @is_sound() and @extends(old self) and sentences_match(result, sentences, @terms)
+
   var numbered = List<List<TermId>>()
-  for sentence in sentences { numbered.push(@number_words(sentence)) }
+  for done, sentence in sentences {
+    invariant @is_sound()
+      and @extends(old self)
+      and sentences_match(numbered, sentences[..done], @terms)
+
+    numbered.push(@number_words(sentence))
+  }
+
   numbered
 }
 
 fn Vocabulary.number_words(edit self, words: [Text]) -> List<TermId> {
+  proved require @is_sound()
+  claim @is_sound() and @extends(old self) and words_match(result, words, @terms)
+
   var numbered = List<TermId>()
-  for word in words { numbered.push(@number(word)) }
+  for done, word in words {
+    invariant @is_sound() and @extends(old self) and words_match(numbered, words[..done], @terms)
+
+    numbered.push(@number(word))
+  }
+
   numbered
 }
 
 fn Vocabulary.number(edit self, word: Str) -> TermId {
+  proved require @is_sound()
+  claim @is_sound() and @extends(old self)
+  claim result < @terms.size and @terms[result].key == unicode.name_key(word)
+
   key = unicode.name_key(word)
   if @ids.get(key) is some(known) { return known }
 
@@ -77,4 +115,42 @@ fn Vocabulary.role_of(self, key: Str) -> Role {
 // Many tokenizers keep commas and dashes as tokens, and nobody wants a folder named ",".
 fn is_punctuation(token: Str) -> Bool {
   not token.chars.any(c => unicode.is_letter(c) or unicode.is_digit(c))
+}
+
+// Whether each word of the results has been replaced by a term with that word's key.
+pub spec fn Corpus.stands_for(self, results: [SearchResult]) -> Bool {
+  @results.size == results.size
+    and every i in 0..results.size { sentences_match(@results[i], results[i].sentences, @terms) }
+}
+
+// Whether none of these words is taken for a content word.
+pub spec fn Corpus.sets_apart(self, words: [Text]) -> Bool {
+  every term in @terms {
+    term.role != :content or every word in words { unicode.name_key(word) != term.key }
+  }
+}
+
+spec fn sentences_match(numbered: [List<TermId>], sentences: [List<Text>], terms: [Term]) -> Bool {
+  numbered.size == sentences.size
+    and every i in 0..sentences.size { words_match(numbered[i], sentences[i], terms) }
+}
+
+spec fn words_match(ids: [TermId], words: [Text], terms: [Term]) -> Bool {
+  ids.size == words.size and every i in 0..words.size {
+    ids[i] < terms.size and terms[ids[i]].key == unicode.name_key(words[i])
+  }
+}
+
+spec fn Vocabulary.is_sound(self) -> Bool {
+  (every key, id in @ids { id < @terms.size and @terms[id].key == key }) and every term in @terms {
+    term.role != :content or not (@query.has(term.key) or @filler.has(term.key))
+  }
+}
+
+// Whether terms have only been added since `earlier`.
+spec fn Vocabulary.extends(self, earlier: Vocabulary) -> Bool {
+  identical(@query, earlier.query)
+    and identical(@filler, earlier.filler)
+    and earlier.terms.size <= @terms.size
+    and every id in 0..earlier.terms.size { @terms[id] == earlier.terms[id] }
 }
