@@ -117,6 +117,19 @@ fn is_punctuation(token: Str) -> Bool {
   not token.chars.any(c => unicode.is_letter(c) or unicode.is_digit(c))
 }
 
+// Whether the sentence at a place has at least this many words from there on.
+pub spec fn Corpus.has_room(self, place: Place, size: Int) -> Bool {
+  place.owner < @results.size
+    and place.sentence < @results[place.owner].size
+    and place.start + size <= @results[place.owner][place.sentence].size
+}
+
+// The word that comes `offset` words after a place, or -1 if its sentence has none there.
+pub spec fn Corpus.word_at(self, place: Place, offset: Int) -> Int {
+  if offset < 0 or not @has_room(place, offset + 1) { return -1 }
+  @results[place.owner][place.sentence][place.start + offset]
+}
+
 // Whether each word of the results has been replaced by a term with that word's key.
 pub spec fn Corpus.stands_for(self, results: [SearchResult]) -> Bool {
   @results.size == results.size

@@ -15,9 +15,13 @@ pub data Node { parent_depth: Size, depth: Size, places: List<Place> }
 
 // Returns the tree's nodes without its root, each after its parent.
 pub fn build(corpus: Corpus, limits: Limits) -> List<Node> {
+  claim every node in result { agree(corpus, node.places, node.depth) }
+
   root = Node { parent_depth: 0, depth: 0, places: starting_places(corpus) }
   var nodes = children(corpus, root, limits), next = 0
   while next < nodes.size {
+    invariant every node in nodes { agree(corpus, node.places, node.depth) }
+
     nodes.append(children(corpus, nodes[next], limits))
     next += 1
   }
@@ -27,8 +31,20 @@ pub fn build(corpus: Corpus, limits: Limits) -> List<Node> {
 
 // Returns the results that these places are in, once each. The places have to be in order.
 pub fn owners(places: [Place]) -> List<Size> {
+  claim every owner in result {
+    any place in places { place.owner == owner }
+  }
+
+  claim every place in places { result.has(place.owner) }
+
   var found = List<Size>()
-  for place in places {
+  for done, place in places {
+    invariant every owner in found {
+      any earlier in places[..done] { earlier.owner == owner }
+    }
+
+    invariant every earlier in places[..done] { found.has(earlier.owner) }
+
     if found.last() != place.owner { found.push(place.owner) }
   }
 
@@ -36,6 +52,8 @@ pub fn owners(places: [Place]) -> List<Size> {
 }
 
 fn starting_places(corpus: Corpus) -> List<Place> {
+  claim every place in result { corpus.has_room(place, 0) }
+
   var places = List<Place>()
   for owner, sentences in corpus.results {
     for sentence, words in sentences {
@@ -49,14 +67,24 @@ fn starting_places(corpus: Corpus) -> List<Place> {
 }
 
 fn children(corpus: Corpus, parent: Node, limits: Limits) -> List<Node> {
+  proved require agree(corpus, parent.places, parent.depth)
+  claim every node in result { agree(corpus, node.places, node.depth) }
+
   if parent.depth >= limits.max_words { return [] }
 
   var nodes = List<Node>()
   for _, places in by_next_word(corpus, parent.places, parent.depth) {
+    invariant every node in nodes { agree(corpus, node.places, node.depth) }
+
     if owners(places).size < limits.min_results { continue }
 
     var depth = parent.depth + 1
-    while depth < limits.max_words and have_same_word(corpus, places, depth) { depth += 1 }
+    while depth < limits.max_words and have_same_word(corpus, places, depth) {
+      invariant agree(corpus, places, depth)
+
+      depth += 1
+    }
+
     nodes.push(Node { parent_depth: parent.depth, depth, places })
   }
 
@@ -65,8 +93,12 @@ fn children(corpus: Corpus, parent: Node, limits: Limits) -> List<Node> {
 
 // Divides suffixes by the word that follows their first `depth`, and drops those that end there.
 fn by_next_word(corpus: Corpus, places: [Place], depth: Size) -> Map<TermId, List<Place>> {
+  claim are_branches(corpus, result, places, depth)
+
   var branches = Map<TermId, List<Place>>()
   for place in places {
+    invariant are_branches(corpus, branches, places, depth)
+
     if corpus.suffix(place).get(depth) is some(word) {
       branches.get_or_insert(word, []).push(place)
     }
@@ -77,6 +109,33 @@ fn by_next_word(corpus: Corpus, places: [Place], depth: Size) -> Map<TermId, Lis
 
 // Whether all of these suffixes go on past `depth` words, and with the same word.
 fn have_same_word(corpus: Corpus, places: [Place], depth: Size) -> Bool {
+  claim if result {
+    every place in places {
+      corpus.has_room(place, depth + 1)
+        and corpus.word_at(place, depth) == corpus.word_at(places[0], depth)
+    }
+  }
+
   word = corpus.suffix(places[0]).get(depth) else return false
   places.all(place => corpus.suffix(place).get(depth) == word)
+}
+
+// Whether the same `depth` words follow each of these places, within its sentence.
+pub spec fn agree(corpus: Corpus, places: [Place], depth: Int) -> Bool {
+  (every place in places { corpus.has_room(place, depth) }) and every a in places {
+    every b in places {
+      every offset in 0..depth { corpus.word_at(a, offset) == corpus.word_at(b, offset) }
+    }
+  }
+}
+
+spec fn are_branches(
+  corpus: Corpus,
+  branches: Map<TermId, List<Place>>,
+  places: [Place],
+  depth: Int,
+) -> Bool {
+  every word, branch in branches {
+    every place in branch { places.has(place) and corpus.word_at(place, depth) == word }
+  }
 }
