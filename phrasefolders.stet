@@ -10,7 +10,7 @@ import ./src/clusters
 import ./src/corpus
 import ./src/folders
 import ./src/phrases
-import ./src/rules { is_filed, is_ranked, lists }
+import ./src/rules { is_filed, is_quoted, is_ranked, lists, members_fit, says_something }
 import ./src/suffix_tree
 
 pub type SearchResult = corpus.SearchResult
@@ -54,6 +54,16 @@ pub fn group(
   filler: [Text],
   options: Options = Options {},
 ) -> Grouping {
+  // Every result in a labeled folder contains at least one of that folder's phrases.
+  claim every folder in result.folders { members_fit(folder, results) }
+
+  // No label consists only of filler or query words, and none crosses a sentence boundary.
+  claim every folder in result.folders {
+    every phrase in folder.phrases {
+      says_something(phrase, query, filler) and is_quoted(phrase, results)
+    }
+  }
+
   // No result is lost, and the leftovers are just those that are in no labeled folder.
   claim every position: Int {
     lists(result.leftovers, position)
@@ -78,6 +88,7 @@ pub fn group(
 // The sort is stable, so a tie goes to the folder with the better label.
 fn best(take all: List<Folder>, count: Size) -> List<Folder> {
   claim result.size == min(count, (old all).size) and is_ranked(result)
+  claim every folder in result { (old all).has(folder) }
 
   all.sort_by(folder => -folder.score)
   all.truncate(count)

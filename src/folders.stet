@@ -1,10 +1,12 @@
 // Turns a cluster into a folder that a person can read.
 
 import bitset { BitSet }
+import unicode
 
 import ./clusters { Cluster }
 import ./corpus { Corpus, Place, SearchResult, TermId }
 import ./phrases { Phrase }
+import ./rules { contains, contains_any, is_quoted, matches_at, members_fit }
 
 pub data Folder {
   // The phrases that name the folder, best first. Each is a list of words.
@@ -27,8 +29,19 @@ pub fn from_cluster(
   corpus: Corpus,
   results: [SearchResult],
 ) -> Folder {
+  proved require corpus.stands_for(results) and every phrase in phrases { phrase.is_sound(corpus) }
+  claim members_fit(result, results)
+  claim every name in result.phrases { is_quoted(name, results) and has_content(name, corpus) }
+
   var names = List<List<Text>>(), score = 0, members = BitSet.new(), used_words = Set<TermId>()
   for rank in cluster.ranks.sorted() {
+    invariant every listed in names { is_quoted(listed, results) and has_content(listed, corpus) }
+    invariant every member: Int {
+      if members.has(member) {
+        0 <= member < results.size and contains_any(results[member], names)
+      }
+    }
+
     phrase = phrases[rank]
     new_members = phrase.owners.count(owner => not members.has(owner))
     content = phrase.words.filter(word => corpus.role(word) == :content)
@@ -37,7 +50,10 @@ pub fn from_cluster(
     // is there because of it.
     if new_members == 0 and content.any(word => used_words.has(word)) { continue }
 
-    names.push(usual_spelling(phrase, results))
+    name = usual_spelling(phrase, results)
+    proof spelling_names_phrase(name, phrase, corpus, results)
+    proof one_more_name(names, name, results)
+    names.push(name)
     score += phrase.weight * new_members
     members.add_all(BitSet.of(phrase.owners))
     used_words.extend(content)
@@ -48,6 +64,8 @@ pub fn from_cluster(
 
 // Returns the phrase as the results most often write it. A tie goes to the earliest spelling.
 fn usual_spelling(phrase: Phrase, results: [SearchResult]) -> List<Text> {
+  claim any place in phrase.places { is_written_at(results, place, phrase.words.size, result) }
+
   size = phrase.words.size
   var counts = Map<List<Text>, Int>()
   for place in phrase.places { counts.increment(spelling_at(results, place, size)) }
@@ -60,4 +78,79 @@ fn usual_spelling(phrase: Phrase, results: [SearchResult]) -> List<Text> {
 
 fn spelling_at(results: [SearchResult], place: Place, size: Size) -> [Text] {
   results[place.owner].sentences[place.sentence][place.start..place.start + size]
+}
+
+// Whether one of these words is a spelling of a content word.
+pub spec fn has_content(name: [Text], corpus: Corpus) -> Bool {
+  any word in name {
+    any term in corpus.terms { term.role == :content and term.key == unicode.name_key(word) }
+  }
+}
+
+spec fn is_written_at(results: [SearchResult], place: Place, size: Int, name: [Text]) -> Bool {
+  if place.owner >= results.size or place.sentence >= results[place.owner].sentences.size {
+    return false
+  }
+
+  sentence = results[place.owner].sentences[place.sentence]
+  0 <= size <= sentence.size - place.start and name == sentence[place.start..place.start + size]
+}
+
+// The phrase has the same terms at all of its places, so the words at any one of them match the
+// rest.
+proof fn spelling_names_phrase(
+  name: [Text],
+  phrase: Phrase,
+  corpus: Corpus,
+  results: [SearchResult],
+) {
+  require corpus.stands_for(results) and phrase.is_sound(corpus)
+  require any place in phrase.places { is_written_at(results, place, phrase.words.size, name) }
+  claim is_quoted(name, results) and has_content(name, corpus)
+  claim every owner in phrase.owners { owner < results.size and contains(results[owner], name) }
+
+  source = phrase.places.first_where(
+    place => is_written_at(results, place, phrase.words.size, name)
+  ) else return
+
+  prove every place in phrase.places {
+    place.owner < results.size and contains(results[place.owner], name)
+  } by {
+    same_terms_match(name, phrase.words, source, place, corpus, results)
+  }
+}
+
+proof fn same_terms_match(
+  name: [Text],
+  words: [TermId],
+  source: Place,
+  place: Place,
+  corpus: Corpus,
+  results: [SearchResult],
+) {
+  require corpus.stands_for(results),
+    words.size > 0,
+    is_written_at(results, source, words.size, name)
+  require phrases.is_at(corpus, words, source), phrases.is_at(corpus, words, place)
+  claim place.owner < results.size and contains(results[place.owner], name)
+
+  sentence = results[place.owner].sentences[place.sentence]
+  prove every i in 0..name.size { unicode.name_key(name[i]) == corpus.terms[words[i]].key }
+  prove every i in 0..name.size {
+    unicode.name_key(sentence[place.start + i]) == corpus.terms[words[i]].key
+  }
+
+  match_is_contained(results[place.owner], place.sentence, place.start, name)
+}
+
+proof fn match_is_contained(item: SearchResult, sentence: Size, start: Size, name: [Text]) {
+  require sentence < item.sentences.size, name.size > 0
+  require matches_at(item.sentences[sentence], start, name)
+  claim contains(item, name)
+}
+
+proof fn one_more_name(names: [List<Text>], name: List<Text>, results: [SearchResult]) {
+  claim every item in results {
+    contains_any(item, names + [name]) == (contains_any(item, names) or contains(item, name))
+  }
 }

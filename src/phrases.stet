@@ -16,6 +16,9 @@ pub fn Phrase.score(self) -> Int { @weight * @owners.size }
 // Returns the phrases that are fit to be labels, best first. Of two with the same score, the longer
 // comes first, and then the one that the results mention first.
 pub fn ranked(corpus: Corpus, nodes: [Node]) -> List<Phrase> {
+  proved require every node in nodes { suffix_tree.agree(corpus, node.places, node.depth) }
+  claim every phrase in result { phrase.is_sound(corpus) }
+
   var phrases = nodes.filter_map(node => phrase_of(corpus, node))
   phrases.sort_by(phrase => {
     first = phrase.places[0]
@@ -27,6 +30,9 @@ pub fn ranked(corpus: Corpus, nodes: [Node]) -> List<Phrase> {
 
 // Returns the node's phrase without any filler at its end, unless no content word is left.
 fn phrase_of(corpus: Corpus, node: Node) -> Phrase? {
+  proved require suffix_tree.agree(corpus, node.places, node.depth)
+  claim if result is some(phrase) { phrase.is_sound(corpus) }
+
   path = corpus.suffix(node.places[0])[..node.depth]
   last = try path.find_last_where(word => corpus.role(word) != :filler)
 
@@ -49,4 +55,18 @@ table points(role: Role) -> Size {
   :filler  => 0
   :query   => 1
   :content => 2
+}
+
+// Whether the phrase has a content word, is at each of its places, and so is in each of its owners.
+pub spec fn Phrase.is_sound(self, corpus: Corpus) -> Bool {
+  (any id in @words { id < corpus.terms.size and corpus.terms[id].role == :content })
+    and (every place in @places { is_at(corpus, @words, place) })
+    and (every owner in @owners {
+      any place in @places { place.owner == owner }
+    })
+}
+
+pub spec fn is_at(corpus: Corpus, words: [TermId], place: Place) -> Bool {
+  corpus.has_room(place, words.size)
+    and every offset in 0..words.size { corpus.word_at(place, offset) == words[offset] }
 }

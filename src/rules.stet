@@ -1,5 +1,8 @@
 // The terms in which `group` states its claims. They're never compiled.
 
+import unicode
+
+import ./corpus { SearchResult }
 import ./folders { Folder }
 
 pub spec fn lists(positions: [Size], position: Int) -> Bool {
@@ -12,4 +15,50 @@ pub spec fn is_filed(position: Int, folders: [Folder]) -> Bool {
 
 pub spec fn is_ranked(folders: [Folder]) -> Bool {
   every i in 1..folders.size { folders[i - 1].score >= folders[i].score }
+}
+
+// Whether each member is one of the results, and contains one of the phrases.
+pub spec fn members_fit(folder: Folder, results: [SearchResult]) -> Bool {
+  every member in folder.members {
+    member < results.size and contains_any(results[member], folder.phrases)
+  }
+}
+
+pub spec fn contains_any(item: SearchResult, phrases: [List<Text>]) -> Bool {
+  any phrase in phrases { contains(item, phrase) }
+}
+
+// Whether the phrase's words come one after another within one sentence, in any case.
+pub spec fn contains(item: SearchResult, phrase: [Text]) -> Bool {
+  opaque
+
+  any sentence in item.sentences {
+    any start in 0..sentence.size { matches_at(sentence, start, phrase) }
+  }
+}
+
+pub spec fn matches_at(sentence: [Text], start: Int, phrase: [Text]) -> Bool {
+  0 <= start <= sentence.size - phrase.size and every i in 0..phrase.size {
+    unicode.name_key(sentence[start + i]) == unicode.name_key(phrase[i])
+  }
+}
+
+// Whether the phrase was copied, letter for letter, from within one sentence of some result.
+pub spec fn is_quoted(phrase: [Text], results: [SearchResult]) -> Bool {
+  any item in results {
+    any sentence in item.sentences {
+      any start in 0..sentence.size {
+        start + phrase.size <= sentence.size and sentence[start..start + phrase.size] == phrase
+      }
+    }
+  }
+}
+
+// Whether the phrase has a word that's in neither list, in any case.
+pub spec fn says_something(phrase: [Text], query: [Text], filler: [Text]) -> Bool {
+  any word in phrase { not is_among(word, query) and not is_among(word, filler) }
+}
+
+pub spec fn is_among(word: Str, words: [Text]) -> Bool {
+  any other in words { unicode.name_key(other) == unicode.name_key(word) }
 }
