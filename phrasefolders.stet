@@ -64,6 +64,8 @@ pub fn group(
     }
   }
 
+  claim every folder in result.folders { folder.phrases.size > 0 }
+
   // No result is lost, and the leftovers are just those that are in no labeled folder.
   claim every position: Int {
     lists(result.leftovers, position)

@@ -19,6 +19,8 @@ pub data Cluster { ranks: List<Size>, members: BitSet }
 // The phrases have to be best first. Those with the same results count as one, so that the many
 // phrases of a copied page can't use up the limit.
 pub fn candidates(phrases: [Phrase], limit: Size) -> List<Cluster> {
+  claim every cluster in result { cluster.ranks.size > 0 }
+
   var clusters = List<Cluster>(), positions = Map<List<Size>, Size>()
   for rank, phrase in phrases {
     if positions.get(phrase.owners) is some(position) {
@@ -35,6 +37,9 @@ pub fn candidates(phrases: [Phrase], limit: Size) -> List<Cluster> {
 // Merges clusters until no two have mostly the same members. Where there's a choice, a cluster
 // joins the one with the best phrase. They come in, and go out, in order of their best phrases.
 pub fn merge(clusters: [Cluster], percent: OverlapPercent) -> List<Cluster> {
+  proved require every cluster in clusters { cluster.ranks.size > 0 }
+  claim every cluster in result { cluster.ranks.size > 0 }
+
   var merged = List<Cluster>()
   for cluster in clusters { add(edit merged, cluster, percent) }
   merged

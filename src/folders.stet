@@ -30,11 +30,13 @@ pub fn from_cluster(
   results: [SearchResult],
 ) -> Folder {
   proved require corpus.stands_for(results) and every phrase in phrases { phrase.is_sound(corpus) }
+  claim if cluster.ranks.size > 0 { result.phrases.size > 0 }
   claim members_fit(result, results)
   claim every name in result.phrases { is_quoted(name, results) and has_content(name, corpus) }
 
   var names = List<List<Text>>(), score = 0, members = BitSet.new(), used_words = Set<TermId>()
-  for rank in cluster.ranks.sorted() {
+  for done, rank in cluster.ranks.sorted() {
+    invariant names.size > 0 or (done == 0 and used_words.is_empty())
     invariant every listed in names { is_quoted(listed, results) and has_content(listed, corpus) }
     invariant every member: Int {
       if members.has(member) {
