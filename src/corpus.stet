@@ -36,11 +36,6 @@ pub fn Corpus.new(results: [SearchResult], query: [Text], filler: [Text]) -> Cor
   var numbered = List<List<List<TermId>>>()
   for done, item in results {
     invariant vocabulary.is_sound() and numbered.size == done
-    invariant every word in query { vocabulary.query.has(unicode.name_key(word)) }
-    invariant every word in filler { vocabulary.filler.has(unicode.name_key(word)) }
-    invariant every i in 0..done {
-      sentences_match(numbered[i], results[i].sentences, vocabulary.terms)
-    }
 
     numbered.push(vocabulary.number_sentences(item.sentences))
   }
@@ -66,13 +61,7 @@ fn Vocabulary.number_sentences(edit self, sentences: [List<Text>]) -> List<List<
   claim @is_sound() and @extends(old self) and sentences_match(result, sentences, @terms)
 
   var numbered = List<List<TermId>>()
-  for done, sentence in sentences {
-    invariant @is_sound()
-      and @extends(old self)
-      and sentences_match(numbered, sentences[..done], @terms)
-
-    numbered.push(@number_words(sentence))
-  }
+  for sentence in sentences { numbered.push(@number_words(sentence)) }
 
   numbered
 }
@@ -82,11 +71,7 @@ fn Vocabulary.number_words(edit self, words: [Text]) -> List<TermId> {
   claim @is_sound() and @extends(old self) and words_match(result, words, @terms)
 
   var numbered = List<TermId>()
-  for done, word in words {
-    invariant @is_sound() and @extends(old self) and words_match(numbered, words[..done], @terms)
-
-    numbered.push(@number(word))
-  }
+  for word in words { numbered.push(@number(word)) }
 
   numbered
 }

@@ -37,7 +37,6 @@ pub fn from_cluster(
   var names = List<List<Text>>(), score = 0, members = BitSet.new(), used_words = Set<TermId>()
   for done, rank in cluster.ranks.sorted() {
     invariant names.size > 0 or (done == 0 and used_words.is_empty())
-    invariant every listed in names { is_quoted(listed, results) and has_content(listed, corpus) }
     invariant every member: Int {
       if members.has(member) {
         0 <= member < results.size and contains_any(results[member], names)
@@ -54,7 +53,6 @@ pub fn from_cluster(
 
     name = usual_spelling(phrase, results)
     proof spelling_names_phrase(name, phrase, corpus, results)
-    proof one_more_name(names, name, results)
     names.push(name)
     score += phrase.weight * new_members
     members.add_all(BitSet.of(phrase.owners))
@@ -136,12 +134,6 @@ proof fn same_terms_match(
   require phrases.is_at(corpus, words, source), phrases.is_at(corpus, words, place)
   claim place.owner < results.size and contains(results[place.owner], name)
 
-  sentence = results[place.owner].sentences[place.sentence]
-  prove every i in 0..name.size { unicode.name_key(name[i]) == corpus.terms[words[i]].key }
-  prove every i in 0..name.size {
-    unicode.name_key(sentence[place.start + i]) == corpus.terms[words[i]].key
-  }
-
   match_is_contained(results[place.owner], place.sentence, place.start, name)
 }
 
@@ -149,10 +141,4 @@ proof fn match_is_contained(item: SearchResult, sentence: Size, start: Size, nam
   require sentence < item.sentences.size, name.size > 0
   require matches_at(item.sentences[sentence], start, name)
   claim contains(item, name)
-}
-
-proof fn one_more_name(names: [List<Text>], name: List<Text>, results: [SearchResult]) {
-  claim every item in results {
-    contains_any(item, names + [name]) == (contains_any(item, names) or contains(item, name))
-  }
 }

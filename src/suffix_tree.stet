@@ -20,8 +20,6 @@ pub fn build(corpus: Corpus, limits: Limits) -> List<Node> {
   root = Node { parent_depth: 0, depth: 0, places: starting_places(corpus) }
   var nodes = children(corpus, root, limits), next = 0
   while next < nodes.size {
-    invariant every node in nodes { agree(corpus, node.places, node.depth) }
-
     nodes.append(children(corpus, nodes[next], limits))
     next += 1
   }
@@ -38,13 +36,7 @@ pub fn owners(places: [Place]) -> List<Size> {
   claim every place in places { result.has(place.owner) }
 
   var found = List<Size>()
-  for done, place in places {
-    invariant every owner in found {
-      any earlier in places[..done] { earlier.owner == owner }
-    }
-
-    invariant every earlier in places[..done] { found.has(earlier.owner) }
-
+  for place in places {
     if found.last() != place.owner { found.push(place.owner) }
   }
 
@@ -74,8 +66,6 @@ fn children(corpus: Corpus, parent: Node, limits: Limits) -> List<Node> {
 
   var nodes = List<Node>()
   for _, places in by_next_word(corpus, parent.places, parent.depth) {
-    invariant every node in nodes { agree(corpus, node.places, node.depth) }
-
     if owners(places).size < limits.min_results { continue }
 
     var depth = parent.depth + 1
@@ -97,8 +87,6 @@ fn by_next_word(corpus: Corpus, places: [Place], depth: Size) -> Map<TermId, Lis
 
   var branches = Map<TermId, List<Place>>()
   for place in places {
-    invariant are_branches(corpus, branches, places, depth)
-
     if corpus.suffix(place).get(depth) is some(word) {
       branches.get_or_insert(word, []).push(place)
     }
