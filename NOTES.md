@@ -12,3 +12,16 @@
 4. No result is lost: each is in a labeled folder or else among the leftovers, and never in both.
 5. I'm never shown two folders with mostly the same results.
 6. I get no more folders than I asked for, and the best come first.
+
+## Other rules that a user would notice
+- A phrase's weight is 2 for each content word and 1 for each query word, up to 6. Its score is that times the number of results that contain it. A tie goes to the longer phrase, and then to the earlier one.
+- A folder's score adds up, for each member, the weight of the first of its phrases that the member contains. A tie goes to the folder with the better label.
+- A phrase may have filler inside it, but not at either end. It may begin or end with a query word.
+- A word that's both filler and a query word is filler. So is a token with no letter or digit.
+- Only the caller's sentences are boundaries. A "." token inside one is just filler, as in "St . Louis".
+- A phrase that's always followed by the same words gives way to the longer phrase.
+- Phrases are merged best first. Each is compared with a folder's members so far, and not with its single phrases, so a chain of similar phrases can end up in two folders.
+- A folder leaves out a phrase that repeats a content word of a better one, unless some member depends on it.
+- A phrase is spelled as the results most often write it, and on a tie as they first do.
+- A small folder that lies inside a much larger one is kept. So is a folder that holds every result.
+- Members and leftovers are in the order of the input. The leftovers may be empty, and don't count toward `max_folders`.
