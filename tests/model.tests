@@ -147,6 +147,29 @@ fn search(edit rng: random.Rng) -> List<SearchResult> {
   results
 }
 
+// Makes 100 to 299 results, as a real search gives. Each is about one or two topics, and has some
+// of their phrases, so that many phrases are in nearly the same results.
+fn full_search(edit rng: random.Rng) -> List<SearchResult> {
+  topics = List.filled_by(2 + rng.below(8), _ => List.filled_by(4, _ => stock_phrase(edit rng)))
+  percent_used = 40 + rng.below(55)
+  List.filled_by(100 + rng.below(200), _ => {
+    var sentences: List<List<Text>> = [stock_phrase(edit rng)]
+    for _ in 0..1 + rng.below(2) {
+      for phrase in topics[rng.below(topics.size)] {
+        if rng.below(100) < percent_used { sentences.push(phrase) }
+      }
+    }
+
+    SearchResult { sentences }
+  })
+}
+
+fn stock_phrase(edit rng: random.Rng) -> List<Text> {
+  List.filled_by(1 + rng.below(7), _ => {
+    if rng.below(3) == 0 { vocabulary[rng.below(vocabulary.size)] } else { "w{rng.below(200)}" }
+  })
+}
+
 fn some_options(edit rng: random.Rng) -> Options {
   if rng.below(3) == 0 { return Options {} }
 
@@ -169,7 +192,19 @@ test "agrees with the plain version" (seed: u32) {
 test "keeps the rules" (seed: u32) {
   var rng = random.new(seed)
   results = search(edit rng)
+  expect_rules(results, some_options(edit rng))
+}
+
+test "agrees with the plain version, and keeps the rules, on a search of real size" (seed: u32) {
+  set_time_limit(120s)
+  var rng = random.new(seed)
+  results = full_search(edit rng)
   options = some_options(edit rng)
+  expect phrasefolders.group(results, query, filler, options) == plain_grouping(results, options)
+  expect_rules(results, options)
+}
+
+fn expect_rules(results: [SearchResult], options: Options) {
   Grouping { folders, leftovers } = phrasefolders.group(results, query, filler, options)
 
   for index, item in results {
