@@ -75,3 +75,37 @@ test "a page and its copy don't outrank a topic" {
   expect outline(grouped([page, page] + List.filled(7, "heron"), Options { max_candidates: 2 }))
     == ["heron [2, 3, 4, 5, 6, 7, 8]", "one two three four five [0, 1]", "[]"]
 }
+
+test "the defaults are those that README.md gives" {
+  expect Options {} == Options {
+    max_folders: 10,
+    max_words: 5,
+    min_results: 2,
+    overlap_percent: 50,
+    max_candidates: 500,
+  }
+}
+
+// Results 2n and 2n + 1 have the word "wn", and share nothing with any others.
+fn pairs(count: Size) -> List<SearchResult> {
+  List.filled_by(count * 2, index => SearchResult { sentences: [["w{index / 2}"]] })
+}
+
+test "by default there are ten folders at most" {
+  expect group(pairs(11), [], []).leftovers == [20, 21]
+}
+
+test "by default the best 500 phrases are considered" {
+  expect group(pairs(501), [], [], Options { max_folders: 1000 }).leftovers == [1000, 1001]
+}
+
+test "by default two folders merge if they share 51 results of 100, and not if they share 50" {
+  shared = each(50, 51)
+  results = results_of(
+    List.filled(shared, "heron. marsh")
+      + List.filled(100 - shared, "heron")
+      + List.filled(100 - shared, "marsh")
+  )
+  sizes = group(results, [], []).folders.map(folder => folder.members.size)
+  expect sizes == if shared == 51 { [149] } else { [100, 100] }
+}
