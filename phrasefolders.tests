@@ -76,6 +76,11 @@ test "a page and its copy don't outrank a topic" {
     == ["heron [2, 3, 4, 5, 6, 7, 8]", "one two three four five [0, 1]", "[]"]
 }
 
+test "a long label is shown whole, though only its last word says anything" {
+  title = "crane of the crane in a marsh"
+  expect outline(grouped([title, title], Options { max_words: 7 })) == ["{title} [0, 1]", "[]"]
+}
+
 test "the defaults are those that README.md gives" {
   expect Options {} == Options {
     max_folders: 10,

@@ -20,7 +20,15 @@ pub data Folder {
 }
 
 // Returns the folder's best phrase, with a space between its words.
-pub fn Folder.label(self) -> Text { @phrases[0].join(" ") }
+pub fn Folder.label(self) -> Text {
+  // This is proved of the folders that `group` returns.
+  require @phrases.size > 0
+
+  // No word is cut or changed, so what `group` claims of phrases holds for labels too.
+  claim result == @phrases[0].join(" ")
+
+  @phrases[0].join(" ")
+}
 
 // `results` is what the corpus was made from, and `phrases` is what the cluster's ranks refer to.
 pub fn from_cluster(

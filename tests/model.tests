@@ -218,6 +218,7 @@ fn expect_rules(results: [SearchResult], options: Options) {
 
   expect folders.size <= options.max_folders
   for index, folder in folders {
+    expect folder.label().words().map(word => Text(word)) == folder.phrases[0]
     for phrase in folder.phrases {
       expect lower(phrase).any(word => is_content(word))
       expect folder.members.any(member => runs(results[member], options.max_words).has(phrase))
