@@ -57,7 +57,8 @@ pub fn group(
   // Every result in a labeled folder contains at least one of that folder's phrases.
   claim every folder in result.folders { members_fit(folder, results) }
 
-  // No label consists only of filler or query words, and none crosses a sentence boundary.
+  // No label consists only of filler, punctuation or query words, and none crosses a sentence
+  // boundary.
   claim every folder in result.folders {
     every phrase in folder.phrases {
       says_something(phrase, query, filler) and is_quoted(phrase, results)
@@ -65,6 +66,9 @@ pub fn group(
   }
 
   claim every folder in result.folders { folder.phrases.size > 0 }
+  claim every folder in result.folders {
+    every phrase in folder.phrases { phrase.size <= options.max_words }
+  }
 
   // No result is lost, and the leftovers are just those that are in no labeled folder.
   claim every position: Int {

@@ -3,6 +3,8 @@
 
 import unicode
 
+import ./rules { has_letter_or_digit }
+
 // One search result. Its title and each sentence of its summary is a list of words.
 pub data SearchResult { sentences: List<List<Text>> }
 
@@ -31,6 +33,7 @@ type Vocabulary {
 pub fn Corpus.new(results: [SearchResult], query: [Text], filler: [Text]) -> Corpus {
   claim result.stands_for(results)
   claim result.sets_apart(query) and result.sets_apart(filler)
+  claim every term in result.terms { term.role != :content or has_letter_or_digit(term.key) }
 
   var vocabulary = Vocabulary { query: keys_of(query), filler: keys_of(filler) }
   var numbered = List<List<List<TermId>>>()
@@ -99,6 +102,8 @@ fn Vocabulary.role_of(self, key: Str) -> Role {
 
 // Many tokenizers keep commas and dashes as tokens, and nobody wants a folder named ",".
 fn is_punctuation(token: Str) -> Bool {
+  claim result == not has_letter_or_digit(token)
+
   not token.chars.any(c => unicode.is_letter(c) or unicode.is_digit(c))
 }
 
@@ -141,7 +146,9 @@ spec fn words_match(ids: [TermId], words: [Text], terms: [Term]) -> Bool {
 
 spec fn Vocabulary.is_sound(self) -> Bool {
   (every key, id in @ids { id < @terms.size and @terms[id].key == key }) and every term in @terms {
-    term.role != :content or not (@query.has(term.key) or @filler.has(term.key))
+    if term.role == :content {
+      has_letter_or_digit(term.key) and not (@query.has(term.key) or @filler.has(term.key))
+    }
   }
 }
 

@@ -41,6 +41,9 @@ pub fn from_cluster(
   claim if cluster.ranks.size > 0 { result.phrases.size > 0 }
   claim members_fit(result, results)
   claim every name in result.phrases { is_quoted(name, results) and has_content(name, corpus) }
+  claim every name in result.phrases {
+    any phrase in phrases { name.size == phrase.words.size }
+  }
 
   var names = List<List<Text>>(), score = 0, members = BitSet.new(), used_words = Set<TermId>()
   for done, rank in cluster.ranks.sorted() {

@@ -18,6 +18,9 @@ pub fn Phrase.score(self) -> Int { @weight * @owners.size }
 pub fn ranked(corpus: Corpus, nodes: [Node]) -> List<Phrase> {
   proved require every node in nodes { suffix_tree.agree(corpus, node.places, node.depth) }
   claim every phrase in result { phrase.is_sound(corpus) }
+  claim every phrase in result {
+    any node in nodes { phrase.is_from(node) }
+  }
 
   var phrases = nodes.filter_map(node => phrase_of(corpus, node))
   phrases.sort_by(phrase => {
@@ -31,7 +34,7 @@ pub fn ranked(corpus: Corpus, nodes: [Node]) -> List<Phrase> {
 // Returns the node's phrase without any filler at its end, unless no content word is left.
 fn phrase_of(corpus: Corpus, node: Node) -> Phrase? {
   proved require suffix_tree.agree(corpus, node.places, node.depth)
-  claim if result is some(phrase) { phrase.is_sound(corpus) }
+  claim if result is some(phrase) { phrase.is_sound(corpus) and phrase.is_from(node) }
 
   path = corpus.suffix(node.places[0])[..node.depth]
   last = try path.find_last_where(word => corpus.role(word) != :filler)
@@ -64,6 +67,10 @@ pub spec fn Phrase.is_sound(self, corpus: Corpus) -> Bool {
     and (every owner in @owners {
       any place in @places { place.owner == owner }
     })
+}
+
+pub spec fn Phrase.is_from(self, node: Node) -> Bool {
+  @words.size <= node.depth and @places == node.places
 }
 
 pub spec fn is_at(corpus: Corpus, words: [TermId], place: Place) -> Bool {

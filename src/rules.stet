@@ -54,9 +54,17 @@ pub spec fn is_quoted(phrase: [Text], results: [SearchResult]) -> Bool {
   }
 }
 
-// Whether the phrase has a word that's in neither list, in any case.
+// Whether the phrase has a word that isn't punctuation and is in neither list, in any case.
 pub spec fn says_something(phrase: [Text], query: [Text], filler: [Text]) -> Bool {
-  any word in phrase { not is_among(word, query) and not is_among(word, filler) }
+  any word in phrase {
+    has_letter_or_digit(unicode.name_key(word))
+      and not is_among(word, query)
+      and not is_among(word, filler)
+  }
+}
+
+pub spec fn has_letter_or_digit(word: Str) -> Bool {
+  any c in word.chars { unicode.is_letter(c) or unicode.is_digit(c) }
 }
 
 pub spec fn is_among(word: Str, words: [Text]) -> Bool {

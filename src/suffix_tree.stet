@@ -15,7 +15,7 @@ pub data Node { parent_depth: Size, depth: Size, places: List<Place> }
 
 // Returns the tree's nodes without its root, each after its parent.
 pub fn build(corpus: Corpus, limits: Limits) -> List<Node> {
-  claim every node in result { agree(corpus, node.places, node.depth) }
+  claim every node in result { node.is_sound(corpus, limits) }
 
   root = Node { parent_depth: 0, depth: 0, places: starting_places(corpus) }
   var nodes = children(corpus, root, limits), next = 0
@@ -60,7 +60,7 @@ fn starting_places(corpus: Corpus) -> List<Place> {
 
 fn children(corpus: Corpus, parent: Node, limits: Limits) -> List<Node> {
   proved require agree(corpus, parent.places, parent.depth)
-  claim every node in result { agree(corpus, node.places, node.depth) }
+  claim every node in result { node.is_sound(corpus, limits) }
 
   if parent.depth >= limits.max_words { return [] }
 
@@ -106,6 +106,11 @@ fn have_same_word(corpus: Corpus, places: [Place], depth: Size) -> Bool {
 
   word = corpus.suffix(places[0]).get(depth) else return false
   places.all(place => corpus.suffix(place).get(depth) == word)
+}
+
+// Whether the node's places all have its phrase, and that is within the limits.
+pub spec fn Node.is_sound(self, corpus: Corpus, limits: Limits) -> Bool {
+  agree(corpus, @places, @depth) and @depth <= limits.max_words
 }
 
 // Whether the same `depth` words follow each of these places, within its sentence.

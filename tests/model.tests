@@ -220,6 +220,7 @@ fn expect_rules(results: [SearchResult], options: Options) {
   for index, folder in folders {
     expect folder.label().words().map(word => Text(word)) == folder.phrases[0]
     for phrase in folder.phrases {
+      expect phrase.size <= options.max_words
       expect lower(phrase).any(word => is_content(word))
       expect folder.members.any(member => runs(results[member], options.max_words).has(phrase))
     }
