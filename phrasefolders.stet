@@ -10,7 +10,9 @@ import ./src/clusters
 import ./src/corpus
 import ./src/folders
 import ./src/phrases
-import ./src/rules { is_filed, is_quoted, is_ranked, lists, members_fit, says_something }
+import ./src/rules {
+  is_ascending, is_filed, is_quoted, is_ranked, lists, members_fit, says_something,
+}
 import ./src/suffix_tree
 
 pub type SearchResult = corpus.SearchResult
@@ -76,12 +78,19 @@ pub fn group(
       == (0 <= position < results.size and not is_filed(position, result.folders))
   }
 
+  // Results are listed once each, in the order of the input, and no folder has too few.
+  claim is_ascending(result.leftovers)
+  claim every folder in result.folders {
+    is_ascending(folder.members) and folder.members.size >= options.min_results
+  }
+
   claim result.folders.size <= options.max_folders
   claim is_ranked(result.folders)
 
   text = corpus.Corpus.new(results, query, filler)
   limits = suffix_tree.Limits { max_words: options.max_words, min_results: options.min_results }
   shared = phrases.ranked(text, suffix_tree.build(text, limits))
+  prove every phrase in shared { phrase.owners.size >= options.min_results }
   merged =
     clusters.merge(clusters.candidates(shared, options.max_candidates), options.overlap_percent)
   chosen = best(
@@ -102,6 +111,7 @@ fn best(take all: List<Folder>, count: Size) -> List<Folder> {
 }
 
 fn leftovers(chosen: [Folder], result_count: Size) -> List<Size> {
+  claim is_ascending(result)
   claim every position: Int {
     lists(result, position) == (0 <= position < result_count and not is_filed(position, chosen))
   }

@@ -6,7 +6,7 @@ import unicode
 import ./clusters { Cluster }
 import ./corpus { Corpus, Place, SearchResult, TermId }
 import ./phrases { Phrase }
-import ./rules { contains, contains_any, is_quoted, matches_at, members_fit }
+import ./rules { contains, contains_any, is_ascending, is_quoted, matches_at, members_fit }
 
 pub data Folder {
   // The phrases that name the folder, best first. Each is a list of words.
@@ -39,14 +39,23 @@ pub fn from_cluster(
 ) -> Folder {
   proved require corpus.stands_for(results) and every phrase in phrases { phrase.is_sound(corpus) }
   claim if cluster.ranks.size > 0 { result.phrases.size > 0 }
-  claim members_fit(result, results)
+  claim members_fit(result, results) and is_ascending(result.members)
+  claim if cluster.ranks.size > 0 {
+    any phrase in phrases { phrase.owners.size <= result.members.size }
+  }
+
   claim every name in result.phrases { is_quoted(name, results) and has_content(name, corpus) }
   claim every name in result.phrases {
     any phrase in phrases { name.size == phrase.words.size }
   }
 
   var names = List<List<Text>>(), score = 0, members = BitSet.new(), used_words = Set<TermId>()
-  for done, rank in cluster.ranks.sorted() {
+  ranks = cluster.ranks.sorted()
+  for done, rank in ranks {
+    invariant every earlier in ranks[..done] {
+      earlier < phrases.size and every owner in phrases[earlier].owners { members.has(owner) }
+    }
+
     invariant names.size > 0 or (done == 0 and used_words.is_empty())
     invariant every member: Int {
       if members.has(member) {
@@ -70,7 +79,12 @@ pub fn from_cluster(
     used_words.extend(content)
   }
 
-  Folder { phrases: names, members: members.list(), score }
+  folder = Folder { phrases: names, members: members.list(), score }
+  prove if ranks.size > 0 { phrases[ranks[0]].owners.size <= folder.members.size } by {
+    pigeonhole(phrases[ranks[0]].owners, owner => owner, folder.members)
+  }
+
+  folder
 }
 
 // Returns the phrase as the results most often write it. A tie goes to the earliest spelling.

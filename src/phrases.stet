@@ -1,6 +1,7 @@
 // Turns the suffix tree's nodes into phrases that could label a folder, and scores them.
 
 import ./corpus { Corpus, Place, Role, TermId }
+import ./rules { is_ascending }
 import ./suffix_tree { Node }
 
 // Three content words. Were there no ceiling, a paragraph that two results copied from each other
@@ -16,7 +17,7 @@ pub fn Phrase.score(self) -> Int { @weight * @owners.size }
 // Returns the phrases that are fit to be labels, best first. Of two with the same score, the longer
 // comes first, and then the one that the results mention first.
 pub fn ranked(corpus: Corpus, nodes: [Node]) -> List<Phrase> {
-  proved require every node in nodes { suffix_tree.agree(corpus, node.places, node.depth) }
+  proved require every node in nodes { node.is_sound(corpus) }
   claim every phrase in result { phrase.is_sound(corpus) }
   claim every phrase in result {
     any node in nodes { phrase.is_from(node) }
@@ -33,7 +34,7 @@ pub fn ranked(corpus: Corpus, nodes: [Node]) -> List<Phrase> {
 
 // Returns the node's phrase without any filler at its end, unless no content word is left.
 fn phrase_of(corpus: Corpus, node: Node) -> Phrase? {
-  proved require suffix_tree.agree(corpus, node.places, node.depth)
+  proved require node.is_sound(corpus)
   claim if result is some(phrase) { phrase.is_sound(corpus) and phrase.is_from(node) }
 
   path = corpus.suffix(node.places[0])[..node.depth]
@@ -64,13 +65,16 @@ table points(role: Role) -> Size {
 pub spec fn Phrase.is_sound(self, corpus: Corpus) -> Bool {
   (any id in @words { id < corpus.terms.size and corpus.terms[id].role == :content })
     and (every place in @places { is_at(corpus, @words, place) })
+    and is_ascending(@owners)
     and (every owner in @owners {
       any place in @places { place.owner == owner }
     })
 }
 
 pub spec fn Phrase.is_from(self, node: Node) -> Bool {
-  @words.size <= node.depth and @places == node.places
+  @words.size <= node.depth
+    and @places == node.places
+    and @owners == suffix_tree.owners(node.places)
 }
 
 pub spec fn is_at(corpus: Corpus, words: [TermId], place: Place) -> Bool {

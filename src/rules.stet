@@ -9,6 +9,13 @@ pub spec fn lists(positions: [Size], position: Int) -> Bool {
   any listed in positions { listed == position }
 }
 
+// Whether the positions are in order, with none repeated.
+pub spec fn is_ascending(positions: [Size]) -> Bool {
+  every j in 0..positions.size {
+    every i in 0..j { positions[i] < positions[j] }
+  }
+}
+
 pub spec fn is_filed(position: Int, folders: [Folder]) -> Bool {
   any folder in folders { lists(folder.members, position) }
 }

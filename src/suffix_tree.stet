@@ -6,6 +6,7 @@
 // number of words times that depth.
 
 import ./corpus { Corpus, Place, TermId }
+import ./rules { is_ascending }
 
 pub data Limits { max_words: Size, min_results: Size }
 
@@ -15,7 +16,7 @@ pub data Node { parent_depth: Size, depth: Size, places: List<Place> }
 
 // Returns the tree's nodes without its root, each after its parent.
 pub fn build(corpus: Corpus, limits: Limits) -> List<Node> {
-  claim every node in result { node.is_sound(corpus, limits) }
+  claim every node in result { node.is_sound(corpus) and node.is_within(limits) }
 
   root = Node { parent_depth: 0, depth: 0, places: starting_places(corpus) }
   var nodes = children(corpus, root, limits), next = 0
@@ -34,6 +35,7 @@ pub fn owners(places: [Place]) -> List<Size> {
   }
 
   claim every place in places { result.has(place.owner) }
+  claim if is_in_order(places) { is_ascending(result) }
 
   var found = List<Size>()
   for place in places {
@@ -45,6 +47,7 @@ pub fn owners(places: [Place]) -> List<Size> {
 
 fn starting_places(corpus: Corpus) -> List<Place> {
   claim every place in result { corpus.has_room(place, 0) }
+  claim is_in_order(result)
 
   var places = List<Place>()
   for owner, sentences in corpus.results {
@@ -59,8 +62,8 @@ fn starting_places(corpus: Corpus) -> List<Place> {
 }
 
 fn children(corpus: Corpus, parent: Node, limits: Limits) -> List<Node> {
-  proved require agree(corpus, parent.places, parent.depth)
-  claim every node in result { node.is_sound(corpus, limits) }
+  proved require parent.is_sound(corpus)
+  claim every node in result { node.is_sound(corpus) and node.is_within(limits) }
 
   if parent.depth >= limits.max_words { return [] }
 
@@ -83,10 +86,15 @@ fn children(corpus: Corpus, parent: Node, limits: Limits) -> List<Node> {
 
 // Divides suffixes by the word that follows their first `depth`, and drops those that end there.
 fn by_next_word(corpus: Corpus, places: [Place], depth: Size) -> Map<TermId, List<Place>> {
+  proved require is_in_order(places)
   claim are_branches(corpus, result, places, depth)
+  claim every _, branch in result { is_in_order(branch) }
 
   var branches = Map<TermId, List<Place>>()
-  for place in places {
+  for done, place in places {
+    invariant are_branches(corpus, branches, places[..done], depth)
+    invariant every _, branch in branches { is_in_order(branch) }
+
     if corpus.suffix(place).get(depth) is some(word) {
       branches.get_or_insert(word, []).push(place)
     }
@@ -108,9 +116,20 @@ fn have_same_word(corpus: Corpus, places: [Place], depth: Size) -> Bool {
   places.all(place => corpus.suffix(place).get(depth) == word)
 }
 
-// Whether the node's places all have its phrase, and that is within the limits.
-pub spec fn Node.is_sound(self, corpus: Corpus, limits: Limits) -> Bool {
-  agree(corpus, @places, @depth) and @depth <= limits.max_words
+// Whether the node's places all have its phrase, and are in order.
+pub spec fn Node.is_sound(self, corpus: Corpus) -> Bool {
+  agree(corpus, @places, @depth) and is_in_order(@places)
+}
+
+pub spec fn Node.is_within(self, limits: Limits) -> Bool {
+  @depth <= limits.max_words and owners(@places).size >= limits.min_results
+}
+
+// Whether the places of each result come before those of the next.
+pub spec fn is_in_order(places: [Place]) -> Bool {
+  every j in 0..places.size {
+    every i in 0..j { places[i].owner <= places[j].owner }
+  }
 }
 
 // Whether the same `depth` words follow each of these places, within its sentence.

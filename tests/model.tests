@@ -218,6 +218,7 @@ fn expect_rules(results: [SearchResult], options: Options) {
 
   expect folders.size <= options.max_folders
   for index, folder in folders {
+    expect folder.members.size >= options.min_results
     expect folder.label().words().map(word => Text(word)) == folder.phrases[0]
     for phrase in folder.phrases {
       expect phrase.size <= options.max_words
