@@ -11,7 +11,7 @@ import ./src/corpus
 import ./src/folders
 import ./src/phrases
 import ./src/rules {
-  is_ascending, is_filed, is_quoted, is_ranked, lists, members_fit, says_something,
+  is_ascending, is_filed, is_quoted, is_ranked, leaves_none_out, lists, members_fit, says_something,
 }
 import ./src/suffix_tree
 
@@ -58,6 +58,9 @@ pub fn group(
 ) -> Grouping {
   // Every result in a labeled folder contains at least one of that folder's phrases.
   claim every folder in result.folders { members_fit(folder, results) }
+
+  // And every result that contains one is in that folder.
+  claim every folder in result.folders { leaves_none_out(folder, results) }
 
   // No label consists only of filler, punctuation or query words, and none crosses a sentence
   // boundary.

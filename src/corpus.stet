@@ -120,9 +120,10 @@ pub spec fn Corpus.word_at(self, place: Place, offset: Int) -> Int {
   @results[place.owner][place.sentence][place.start + offset]
 }
 
-// Whether each word of the results has been replaced by a term with that word's key.
+// Whether each word of the results has been replaced by the one term with that word's key.
 pub spec fn Corpus.stands_for(self, results: [SearchResult]) -> Bool {
   @results.size == results.size
+    and @terms.all_distinct(term => term.key)
     and every i in 0..results.size { sentences_match(@results[i], results[i].sentences, @terms) }
 }
 
@@ -145,11 +146,13 @@ spec fn words_match(ids: [TermId], words: [Text], terms: [Term]) -> Bool {
 }
 
 spec fn Vocabulary.is_sound(self) -> Bool {
-  (every key, id in @ids { id < @terms.size and @terms[id].key == key }) and every term in @terms {
-    if term.role == :content {
-      has_letter_or_digit(term.key) and not (@query.has(term.key) or @filler.has(term.key))
+  (every key, id in @ids { id < @terms.size and @terms[id].key == key })
+    and (every id, term in @terms { @ids.get(term.key) == id })
+    and every term in @terms {
+      if term.role == :content {
+        has_letter_or_digit(term.key) and not (@query.has(term.key) or @filler.has(term.key))
+      }
     }
-  }
 }
 
 // Whether terms have only been added since `earlier`.

@@ -6,7 +6,9 @@ import unicode
 import ./clusters { Cluster }
 import ./corpus { Corpus, Place, SearchResult, TermId }
 import ./phrases { Phrase }
-import ./rules { contains, contains_any, is_ascending, is_quoted, matches_at, members_fit }
+import ./rules {
+  contains, contains_any, is_ascending, is_quoted, leaves_none_out, matches_at, members_fit,
+}
 
 pub data Folder {
   // The phrases that name the folder, best first. Each is a list of words.
@@ -39,7 +41,9 @@ pub fn from_cluster(
 ) -> Folder {
   proved require corpus.stands_for(results) and every phrase in phrases { phrase.is_sound(corpus) }
   claim if cluster.ranks.size > 0 { result.phrases.size > 0 }
-  claim members_fit(result, results) and is_ascending(result.members)
+  claim members_fit(result, results)
+    and leaves_none_out(result, results)
+    and is_ascending(result.members)
   claim if cluster.ranks.size > 0 {
     any phrase in phrases { phrase.owners.size <= result.members.size }
   }
@@ -61,6 +65,10 @@ pub fn from_cluster(
       if members.has(member) {
         0 <= member < results.size and contains_any(results[member], names)
       }
+    }
+
+    invariant every position, item in results {
+      if contains_any(item, names) { members.has(position) }
     }
 
     phrase = phrases[rank]
@@ -133,6 +141,9 @@ proof fn spelling_names_phrase(
   require any place in phrase.places { is_written_at(results, place, phrase.words.size, name) }
   claim is_quoted(name, results) and has_content(name, corpus)
   claim every owner in phrase.owners { owner < results.size and contains(results[owner], name) }
+  claim every position, item in results {
+    if contains(item, name) { phrase.owners.has(position) }
+  }
 
   source = phrase.places.first_where(
     place => is_written_at(results, place, phrase.words.size, name)
@@ -143,6 +154,41 @@ proof fn spelling_names_phrase(
   } by {
     same_terms_match(name, phrase.words, source, place, corpus, results)
   }
+
+  prove every position, item in results {
+    if contains(item, name) { phrase.owners.has(position) }
+  } by {
+    prove every sentence, words in item.sentences {
+      every start in 0..words.size {
+        if matches_at(words, start, name) { phrase.owners.has(position) }
+      }
+    } by {
+      match_has_same_terms(
+        name,
+        phrase.words,
+        source,
+        Place { owner: position, sentence, start },
+        corpus,
+        results,
+      )
+    }
+  }
+}
+
+// Each key has one term, so words that match the name have been given the same terms as it has.
+proof fn match_has_same_terms(
+  name: [Text],
+  words: [TermId],
+  source: Place,
+  place: Place,
+  corpus: Corpus,
+  results: [SearchResult],
+) {
+  require corpus.stands_for(results), is_written_at(results, source, words.size, name)
+  require phrases.is_at(corpus, words, source)
+  require place.owner < results.size, place.sentence < results[place.owner].sentences.size
+  require matches_at(results[place.owner].sentences[place.sentence], place.start, name)
+  claim phrases.is_at(corpus, words, place)
 }
 
 proof fn same_terms_match(

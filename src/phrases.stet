@@ -61,10 +61,14 @@ table points(role: Role) -> Size {
   :content => 2
 }
 
-// Whether the phrase has a content word, is at each of its places, and so is in each of its owners.
+// Whether the phrase has a content word, is at each of its places and nowhere else, and so is in
+// just its owners.
 pub spec fn Phrase.is_sound(self, corpus: Corpus) -> Bool {
   (any id in @words { id < corpus.terms.size and corpus.terms[id].role == :content })
     and (every place in @places { is_at(corpus, @words, place) })
+    and (every place: Place {
+      if is_at(corpus, @words, place) { @owners.has(place.owner) }
+    })
     and is_ascending(@owners)
     and (every owner in @owners {
       any place in @places { place.owner == owner }

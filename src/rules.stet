@@ -31,6 +31,13 @@ pub spec fn members_fit(folder: Folder, results: [SearchResult]) -> Bool {
   }
 }
 
+// Whether each result that contains one of the phrases is a member.
+pub spec fn leaves_none_out(folder: Folder, results: [SearchResult]) -> Bool {
+  every position, item in results {
+    if contains_any(item, folder.phrases) { lists(folder.members, position) }
+  }
+}
+
 pub spec fn contains_any(item: SearchResult, phrases: [List<Text>]) -> Bool {
   any phrase in phrases { contains(item, phrase) }
 }

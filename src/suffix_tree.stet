@@ -46,13 +46,19 @@ pub fn owners(places: [Place]) -> List<Size> {
 }
 
 fn starting_places(corpus: Corpus) -> List<Place> {
-  claim every place in result { corpus.has_room(place, 0) }
+  claim every place: Place { result.has(place) == can_start(corpus, place) }
   claim is_in_order(result)
 
   var places = List<Place>()
   for owner, sentences in corpus.results {
+    invariant are_starts_before(corpus, places, owner, 0, 0)
+
     for sentence, words in sentences {
+      invariant are_starts_before(corpus, places, owner, sentence, 0)
+
       for start, word in words {
+        invariant are_starts_before(corpus, places, owner, sentence, start)
+
         if corpus.role(word) != :filler { places.push(Place { owner, sentence, start }) }
       }
     }
@@ -71,6 +77,7 @@ fn children(corpus: Corpus, parent: Node, limits: Limits) -> List<Node> {
   for _, places in by_next_word(corpus, parent.places, parent.depth) {
     if owners(places).size < limits.min_results { continue }
 
+    prove are_complete(corpus, places, parent.depth + 1)
     var depth = parent.depth + 1
     while depth < limits.max_words and have_same_word(corpus, places, depth) {
       invariant agree(corpus, places, depth)
@@ -89,10 +96,12 @@ fn by_next_word(corpus: Corpus, places: [Place], depth: Size) -> Map<TermId, Lis
   proved require is_in_order(places)
   claim are_branches(corpus, result, places, depth)
   claim every _, branch in result { is_in_order(branch) }
+  claim are_in_branches(corpus, result, places, depth)
 
   var branches = Map<TermId, List<Place>>()
   for done, place in places {
     invariant are_branches(corpus, branches, places[..done], depth)
+    invariant are_in_branches(corpus, branches, places[..done], depth)
     invariant every _, branch in branches { is_in_order(branch) }
 
     if corpus.suffix(place).get(depth) is some(word) {
@@ -116,9 +125,28 @@ fn have_same_word(corpus: Corpus, places: [Place], depth: Size) -> Bool {
   places.all(place => corpus.suffix(place).get(depth) == word)
 }
 
-// Whether the node's places all have its phrase, and are in order.
+// Whether the node's places all have its phrase, and are in order, and every suffix that gets as
+// far as the first word of its edge is among them.
 pub spec fn Node.is_sound(self, corpus: Corpus) -> Bool {
-  agree(corpus, @places, @depth) and is_in_order(@places)
+  @parent_depth <= @depth
+    and agree(corpus, @places, @depth)
+    and is_in_order(@places)
+    and are_complete(corpus, @places, @parent_depth + 1)
+}
+
+// Whether these places include every one that begins with the same `size` words as one of them.
+pub spec fn are_complete(corpus: Corpus, places: [Place], size: Int) -> Bool {
+  every listed in places {
+    every other: Place {
+      if begin_alike(corpus, listed, other, size) { places.has(other) }
+    }
+  }
+}
+
+pub spec fn begin_alike(corpus: Corpus, a: Place, b: Place, size: Int) -> Bool {
+  corpus.has_room(a, size)
+    and corpus.has_room(b, size)
+    and every offset in 0..size { corpus.word_at(a, offset) == corpus.word_at(b, offset) }
 }
 
 pub spec fn Node.is_within(self, limits: Limits) -> Bool {
@@ -149,5 +177,38 @@ spec fn are_branches(
 ) -> Bool {
   every word, branch in branches {
     every place in branch { places.has(place) and corpus.word_at(place, depth) == word }
+  }
+}
+
+// Whether each suffix that goes on past `depth` words is in the branch for its next word.
+spec fn are_in_branches(
+  corpus: Corpus,
+  branches: Map<TermId, List<Place>>,
+  places: [Place],
+  depth: Int,
+) -> Bool {
+  every place in places {
+    word = corpus.word_at(place, depth)
+    word < 0 or (branches.get(word) is some(branch) and branch.has(place))
+  }
+}
+
+// Whether there's a word at this place, and it isn't filler.
+spec fn can_start(corpus: Corpus, place: Place) -> Bool {
+  word = corpus.word_at(place, 0)
+  0 <= word < corpus.terms.size and corpus.terms[word].role != :filler
+}
+
+spec fn are_starts_before(
+  corpus: Corpus,
+  places: [Place],
+  owner: Int,
+  sentence: Int,
+  start: Int,
+) -> Bool {
+  every place: Place {
+    places.has(place)
+      == (can_start(corpus, place)
+        and (place.owner, place.sentence, place.start) < (owner, sentence, start))
   }
 }
