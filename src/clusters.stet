@@ -4,16 +4,15 @@
 // small steps can join two topics that have no result in common. Here a phrase is compared with all
 // that a cluster has gathered so far.
 
-import bitset { BitSet }
-
 import ./phrases { Phrase }
+import ./result_set { ResultSet }
 
 // At 100, not even two clusters with the very same members would merge.
 pub type OverlapPercent = Int where 0 <= it < 100
 
 // `ranks` are positions in the list of phrases, and `members` are the results that contain any of
 // those phrases.
-pub data Cluster { ranks: List<Size>, members: BitSet }
+pub data Cluster { ranks: List<Size>, members: ResultSet }
 
 // Returns a cluster for each set of results that some phrase covers exactly, up to `limit` of them.
 // The phrases have to be best first. Those with the same results count as one, so that the many
@@ -27,7 +26,7 @@ pub fn candidates(phrases: [Phrase], limit: Size) -> List<Cluster> {
       clusters[position].ranks.push(rank)
     } else if clusters.size < limit {
       positions[phrase.owners] = clusters.size
-      clusters.push(Cluster { ranks: [rank], members: BitSet.of(phrase.owners) })
+      clusters.push(Cluster { ranks: [rank], members: ResultSet.of(phrase.owners) })
     }
   }
 
@@ -65,6 +64,6 @@ fn Cluster.absorb(edit self, other: Cluster) {
 }
 
 // Whether the results that two sets share are more than `percent` of each.
-fn is_mostly_same(a: BitSet, b: BitSet, percent: OverlapPercent) -> Bool {
+fn is_mostly_same(a: ResultSet, b: ResultSet, percent: OverlapPercent) -> Bool {
   a.count_shared(b) * 100 > max(a.count(), b.count()) * percent
 }

@@ -3,7 +3,10 @@ fn phrases_in(owner_lists: [List<Size>]) -> List<Phrase> {
 }
 
 fn outline(clusters: [Cluster]) -> List<Text> {
-  clusters.map(cluster => "phrases {cluster.ranks.sorted()} in {cluster.members.list()}")
+  clusters.map(cluster => {
+    members = List.filled_by(64, i => i).filter(position => cluster.members.has(position))
+    "phrases {cluster.ranks.sorted()} in {members}"
+  })
 }
 
 fn merged(owner_lists: [List<Size>], percent: OverlapPercent = 50) -> List<Text> {

@@ -1,0 +1,19 @@
+// These span several words, and are few enough that two lists often overlap.
+type Position = Size where it < 200
+
+test "a set agrees with a plain one" (a: [Position], b: [Position]) {
+  var set = ResultSet.of(a)
+  expect set.count() == Set.of(a).size
+  expect set.count_shared(ResultSet.of(b)) == Set.of(a).intersection(Set.of(b)).size
+
+  set.add_all(ResultSet.of(b))
+  for position in -1..300 {
+    expect set.has(position) == (a + b).any(given => given == position)
+  }
+}
+
+test "positions at the edges of a word are told apart" {
+  edges = ResultSet.of([0, 63, 64, 127, 128])
+  expect edges.count() == 5
+  expect edges.count_shared(ResultSet.of([1, 63, 64, 65])) == 2
+}
