@@ -11,7 +11,8 @@ import ./src/corpus
 import ./src/folders
 import ./src/phrases
 import ./src/rules {
-  is_ascending, is_filed, is_quoted, is_ranked, leaves_none_out, lists, members_fit, says_something,
+  are_distinct, is_ascending, is_filed, is_quoted, is_ranked, leaves_none_out, lists, members_fit,
+  says_something,
 }
 import ./src/suffix_tree
 
@@ -87,6 +88,9 @@ pub fn group(
     is_ascending(folder.members) and folder.members.size >= options.min_results
   }
 
+  // No two folders have mostly the same results.
+  claim are_distinct(result.folders, options.overlap_percent)
+
   claim result.folders.size <= options.max_folders
   claim is_ranked(result.folders)
 
@@ -94,8 +98,11 @@ pub fn group(
   limits = suffix_tree.Limits { max_words: options.max_words, min_results: options.min_results }
   shared = phrases.ranked(text, suffix_tree.build(text, limits))
   prove every phrase in shared { phrase.owners.size >= options.min_results }
-  merged =
-    clusters.merge(clusters.candidates(shared, options.max_candidates), options.overlap_percent)
+  merged = clusters.merge(
+    clusters.candidates(shared, options.max_candidates),
+    options.overlap_percent,
+    proof_only(shared),
+  )
   chosen = best(
     merged.map(cluster => folders.from_cluster(cluster, shared, text, results)),
     options.max_folders,
@@ -107,6 +114,9 @@ pub fn group(
 fn best(take all: List<Folder>, count: Size) -> List<Folder> {
   claim result.size == min(count, (old all).size) and is_ranked(result)
   claim every folder in result { (old all).has(folder) }
+  claim every percent: Int {
+    if are_distinct(old all, percent) { are_distinct(result, percent) }
+  }
 
   all.sort_by(folder => -folder.score)
   all.truncate(count)

@@ -10,7 +10,8 @@ fn outline(clusters: [Cluster]) -> List<Text> {
 }
 
 fn merged(owner_lists: [List<Size>], percent: OverlapPercent = 50) -> List<Text> {
-  outline(merge(candidates(phrases_in(owner_lists), 100), percent))
+  shared = phrases_in(owner_lists)
+  outline(merge(candidates(shared, 100), percent, proof_only(shared)))
 }
 
 test "phrases with the same results count once toward the limit" {

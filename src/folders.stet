@@ -40,13 +40,12 @@ pub fn from_cluster(
   results: [SearchResult],
 ) -> Folder {
   proved require corpus.stands_for(results) and every phrase in phrases { phrase.is_sound(corpus) }
-  claim if cluster.ranks.size > 0 { result.phrases.size > 0 }
+  proved require cluster.is_sound(phrases)
+  claim result.phrases.size > 0 and result.members == cluster.members.items()
   claim members_fit(result, results)
     and leaves_none_out(result, results)
     and is_ascending(result.members)
-  claim if cluster.ranks.size > 0 {
-    any phrase in phrases { phrase.owners.size <= result.members.size }
-  }
+  claim any phrase in phrases { phrase.owners.size <= result.members.size }
 
   claim every name in result.phrases { is_quoted(name, results) and has_content(name, corpus) }
   claim every name in result.phrases {
@@ -58,6 +57,10 @@ pub fn from_cluster(
   for done, rank in ranks {
     invariant every earlier in ranks[..done] {
       earlier < phrases.size and every owner in phrases[earlier].owners { members.has(owner) }
+    }
+
+    invariant every member: Int {
+      if members.has(member) { cluster.members.has(member) }
     }
 
     invariant names.size > 0 or (done == 0 and used_words.is_empty())
@@ -88,7 +91,9 @@ pub fn from_cluster(
   }
 
   folder = Folder { phrases: names, members: members.list(), score }
-  prove if ranks.size > 0 { phrases[ranks[0]].owners.size <= folder.members.size } by {
+  prove every member: Int { members.has(member) == cluster.members.has(member) }
+  proof same_members_sorted(folder.members, cluster.members.items(), (a, b) => a < b)
+  prove phrases[ranks[0]].owners.size <= folder.members.size by {
     pigeonhole(phrases[ranks[0]].owners, owner => owner, folder.members)
   }
 

@@ -5,10 +5,11 @@ import ./suffix_tree
 fn folder_of(texts: [Str]) -> Folder {
   corpus = corpus_of(texts)
   nodes = suffix_tree.build(corpus, suffix_tree.Limits { max_words: 5, min_results: 2 })
-  [cluster] = clusters.merge(clusters.candidates(phrases.ranked(corpus, nodes), 100), 0)
+  shared = phrases.ranked(corpus, nodes)
+  [cluster] = clusters.merge(clusters.candidates(shared, 100), 0, proof_only(shared))
     else panic("these results should form one cluster")
 
-  from_cluster(cluster, phrases.ranked(corpus, nodes), corpus, results_of(texts))
+  from_cluster(cluster, shared, corpus, results_of(texts))
 }
 
 test "a phrase isn't listed again in parts" {

@@ -48,8 +48,8 @@ pub fn ResultSet.count(self) -> Size {
 
 // Returns how many results are in both sets.
 pub fn ResultSet.count_shared(self, other: ResultSet) -> Size {
-  claim result == @items().count(position => other.has(position))
-  claim result == other.items().count(position => @has(position))
+  claim result == @items().count(position => other.items().has(position))
+  claim result == other.items().count(position => @items().has(position))
 
   size = min(@words.size, other.words.size)
   var total = 0
@@ -67,6 +67,9 @@ pub fn ResultSet.count_shared(self, other: ResultSet) -> Size {
 
 // The positions in the set, in ascending order.
 pub spec fn ResultSet.items(self) -> [Int] {
+  claim every position: Int { result.has(position) == @has(position) }
+  claim result.strictly_sorted((a, b) => a < b)
+
   range_list(0, @words.size * 64).filter(position => @has(position))
 }
 
@@ -98,9 +101,10 @@ proof fn bits_are_counted(a: ResultSet, b: ResultSet, i: Int, bits: Int) {
 }
 
 proof fn shared_items(a: ResultSet, b: ResultSet) {
-  claim a.items().count(position => b.has(position))
+  claim a.items().count(position => b.items().has(position))
     == shared_below(a, b, min(a.words.size, b.words.size) * 64)
 
+  count_same(a.items(), position => b.items().has(position), position => b.has(position))
   shared_items_below(a, b, a.words.size * 64)
 }
 

@@ -24,6 +24,20 @@ pub spec fn is_ranked(folders: [Folder]) -> Bool {
   every i in 1..folders.size { folders[i - 1].score >= folders[i].score }
 }
 
+// Whether the results that are in both lists are more than `percent` of each.
+pub spec fn share_most(a: [Int], b: [Int], percent: Int) -> Bool {
+  opaque
+
+  shared = a.count(position => b.has(position))
+  100 * shared > percent * a.size and 100 * shared > percent * b.size
+}
+
+pub spec fn are_distinct(folders: [Folder], percent: Int) -> Bool {
+  every i, a in folders {
+    every j, b in folders { i == j or not share_most(a.members, b.members, percent) }
+  }
+}
+
 // Whether each member is one of the results, and contains one of the phrases.
 pub spec fn members_fit(folder: Folder, results: [SearchResult]) -> Bool {
   every member in folder.members {
