@@ -57,6 +57,8 @@ pub fn group(
   filler: [Text],
   options: Options = Options {},
 ) -> Grouping {
+  claim terminates
+
   // Every result in a labeled folder contains at least one of that folder's phrases.
   claim every folder in result.folders { members_fit(folder, results) }
 

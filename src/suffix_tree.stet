@@ -19,11 +19,20 @@ pub fn build(corpus: Corpus, limits: Limits) -> List<Node> {
   claim every node in result { node.is_sound(corpus) and node.is_within(limits) }
 
   root = Node { parent_depth: 0, depth: 0, places: starting_places(corpus) }
-  var nodes = children(corpus, root, limits), next = 0
-  while next < nodes.size {
-    nodes.append(children(corpus, nodes[next], limits))
-    next += 1
+  var nodes = List<Node>(), level = children(corpus, root, limits)
+  for done in 0..limits.max_words {
+    invariant every node in level { node.depth > done }
+    invariant every node in level { node.is_sound(corpus) and node.is_within(limits) }
+
+    if level.is_empty() { break }
+
+    below = level.flat_map(node => children(corpus, node, limits))
+    nodes.append(level)
+    level = below
   }
+
+  // Each level is at least a word deeper than the last, so the loop's limit cuts none off.
+  prove level.is_empty()
 
   nodes
 }
@@ -70,6 +79,7 @@ fn starting_places(corpus: Corpus) -> List<Place> {
 fn children(corpus: Corpus, parent: Node, limits: Limits) -> List<Node> {
   proved require parent.is_sound(corpus)
   claim every node in result { node.is_sound(corpus) and node.is_within(limits) }
+  claim every node in result { node.depth > parent.depth }
 
   if parent.depth >= limits.max_words { return [] }
 
