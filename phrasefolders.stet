@@ -4,6 +4,8 @@
 
 pub module
 
+must not panic
+
 import bitset { BitSet }
 
 import ./src/clusters
@@ -57,6 +59,7 @@ pub fn group(
   filler: [Text],
   options: Options = Options {},
 ) -> Grouping {
+  claim never panics
   claim terminates
 
   // Every result in a labeled folder contains at least one of that folder's phrases.
@@ -114,6 +117,7 @@ pub fn group(
 
 // The sort is stable, so a tie goes to the folder with the better label.
 fn best(take all: List<Folder>, count: Size) -> List<Folder> {
+  proved require every folder in all { folder.score >= 0 }
   claim result.size == min(count, (old all).size) and is_ranked(result)
   claim every folder in result { (old all).has(folder) }
   claim every percent: Int {

@@ -21,7 +21,12 @@ pub data Term { key: Text, role: Role }
 pub data Place { owner: Size, sentence: Size, start: Size }
 
 // `results` has the same shape as the search results that it was made from.
-pub data Corpus { results: List<List<List<TermId>>>, terms: List<Term> }
+pub type Corpus { pub readonly results: List<List<List<TermId>>>, pub readonly terms: List<Term> }
+  claim every sentences in @results {
+    every words in sentences {
+      every id in words { id < @terms.size }
+    }
+  }
 
 type Vocabulary {
   query: Set<Text>,
@@ -48,10 +53,16 @@ pub fn Corpus.new(results: [SearchResult], query: [Text], filler: [Text]) -> Cor
 
 // Returns the words from a place to the end of its sentence.
 pub fn Corpus.suffix(self, place: Place) -> [TermId] {
+  proved require @has_room(place, 0)
+
   @results[place.owner][place.sentence][place.start..]
 }
 
-pub fn Corpus.role(self, id: TermId) -> Role { @terms[id].role }
+pub fn Corpus.role(self, id: TermId) -> Role {
+  proved require id < @terms.size
+
+  @terms[id].role
+}
 
 fn keys_of(words: [Text]) -> Set<Text> {
   claim every word in words { result.has(unicode.name_key(word)) }

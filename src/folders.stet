@@ -5,7 +5,7 @@ import unicode
 
 import ./clusters { Cluster }
 import ./corpus { Corpus, Place, SearchResult, TermId }
-import ./phrases { Phrase }
+import ./phrases { Phrase, max_weight }
 import ./rules {
   contains, contains_any, is_ascending, is_quoted, leaves_none_out, matches_at, members_fit,
 }
@@ -41,6 +41,7 @@ pub fn from_cluster(
 ) -> Folder {
   proved require corpus.stands_for(results) and every phrase in phrases { phrase.is_sound(corpus) }
   proved require cluster.is_sound(phrases)
+  claim result.score >= 0
   claim result.phrases.size > 0 and result.members == cluster.members.items()
   claim members_fit(result, results)
     and leaves_none_out(result, results)
@@ -54,7 +55,13 @@ pub fn from_cluster(
 
   var names = List<List<Text>>(), score = 0, members = BitSet.new(), used_words = Set<TermId>()
   ranks = cluster.ranks.sorted()
+
+  // No result adds to the score twice, so the score can't overflow.
+  spec var scored = List<Size>()
   for done, rank in ranks {
+    invariant 0 <= score <= max_weight * scored.size
+    invariant scored.all_distinct(member => member)
+      and every member in scored { members.has(member) }
     invariant every earlier in ranks[..done] {
       earlier < phrases.size and every owner in phrases[earlier].owners { members.has(owner) }
     }
@@ -85,6 +92,8 @@ pub fn from_cluster(
     name = usual_spelling(phrase, results)
     proof spelling_names_phrase(name, phrase, corpus, results)
     names.push(name)
+    spec scored = scored + phrase.owners.filter(owner => not members.has(owner))
+    proof pigeonhole_in_range(scored, member => member, 0, results.size)
     score += phrase.weight * new_members
     members.add_all(BitSet.of(phrase.owners))
     used_words.extend(content)
@@ -102,19 +111,22 @@ pub fn from_cluster(
 
 // Returns the phrase as the results most often write it. A tie goes to the earliest spelling.
 fn usual_spelling(phrase: Phrase, results: [SearchResult]) -> List<Text> {
+  proved require phrase.places.size > 0
+  proved require every place in phrase.places { has_room(results, place, phrase.words.size) }
   claim any place in phrase.places { is_written_at(results, place, phrase.words.size, result) }
 
   size = phrase.words.size
   var counts = Map<List<Text>, Int>()
   for place in phrase.places { counts.increment(spelling_at(results, place, size)) }
 
-  usual = phrase.places.max_by(place => counts[spelling_at(results, place, size)])
-    else panic("a phrase occurs somewhere")
+  usual = phrase.places.max_by(place => counts[spelling_at(results, place, size)]) else never
 
   spelling_at(results, usual, size)
 }
 
 fn spelling_at(results: [SearchResult], place: Place, size: Size) -> [Text] {
+  proved require has_room(results, place, size)
+
   results[place.owner].sentences[place.sentence][place.start..place.start + size]
 }
 
@@ -125,13 +137,15 @@ pub spec fn has_content(name: [Text], corpus: Corpus) -> Bool {
   }
 }
 
-spec fn is_written_at(results: [SearchResult], place: Place, size: Int, name: [Text]) -> Bool {
-  if place.owner >= results.size or place.sentence >= results[place.owner].sentences.size {
-    return false
-  }
+spec fn has_room(results: [SearchResult], place: Place, size: Int) -> Bool {
+  place.owner < results.size
+    and place.sentence < results[place.owner].sentences.size
+    and 0 <= size <= results[place.owner].sentences[place.sentence].size - place.start
+}
 
-  sentence = results[place.owner].sentences[place.sentence]
-  0 <= size <= sentence.size - place.start and name == sentence[place.start..place.start + size]
+spec fn is_written_at(results: [SearchResult], place: Place, size: Int, name: [Text]) -> Bool {
+  has_room(results, place, size)
+    and name == results[place.owner].sentences[place.sentence][place.start..place.start + size]
 }
 
 // The phrase has the same terms at all of its places, so the words at any one of them match the

@@ -6,10 +6,12 @@ import ./suffix_tree { Node }
 
 // Three content words. Were there no ceiling, a paragraph that two results copied from each other
 // would outrank a topic that many of them share.
-const max_weight = 6
+pub const max_weight = 6
+
+pub type Weight = Int where 0 <= it <= max_weight
 
 // `owners` lists the results that contain the phrase, and `places` says where.
-pub data Phrase { words: List<TermId>, weight: Size, owners: List<Size>, places: List<Place> }
+pub data Phrase { words: List<TermId>, weight: Weight, owners: List<Size>, places: List<Place> }
 
 // Length times reach.
 pub fn Phrase.score(self) -> Int { @weight * @owners.size }
@@ -17,7 +19,7 @@ pub fn Phrase.score(self) -> Int { @weight * @owners.size }
 // Returns the phrases that are fit to be labels, best first. Of two with the same score, the longer
 // comes first, and then the one that the results mention first.
 pub fn ranked(corpus: Corpus, nodes: [Node]) -> List<Phrase> {
-  proved require every node in nodes { node.is_sound(corpus) }
+  proved require every node in nodes { node.is_sound(corpus) and node.places.size > 0 }
   claim every phrase in result { phrase.is_sound(corpus) }
   claim every phrase in result {
     any node in nodes { phrase.is_from(node) }
@@ -34,7 +36,7 @@ pub fn ranked(corpus: Corpus, nodes: [Node]) -> List<Phrase> {
 
 // Returns the node's phrase without any filler at its end, unless no content word is left.
 fn phrase_of(corpus: Corpus, node: Node) -> Phrase? {
-  proved require node.is_sound(corpus)
+  proved require node.is_sound(corpus) and node.places.size > 0
   claim if result is some(phrase) { phrase.is_sound(corpus) and phrase.is_from(node) }
 
   path = corpus.suffix(node.places[0])[..node.depth]
@@ -64,11 +66,13 @@ table points(role: Role) -> Size {
 // Whether the phrase has a content word, is at each of its places and nowhere else, and so is in
 // just its owners.
 pub spec fn Phrase.is_sound(self, corpus: Corpus) -> Bool {
-  (any id in @words { id < corpus.terms.size and corpus.terms[id].role == :content })
+  (every id in @words { id < corpus.terms.size })
+    and (any id in @words { corpus.terms[id].role == :content })
     and (every place in @places { is_at(corpus, @words, place) })
     and (every place: Place {
       if is_at(corpus, @words, place) { @owners.has(place.owner) }
     })
+    and @places.size > 0
     and is_ascending(@owners)
     and (every owner in @owners {
       any place in @places { place.owner == owner }

@@ -103,16 +103,16 @@ fn children(corpus: Corpus, parent: Node, limits: Limits) -> List<Node> {
 
 // Divides suffixes by the word that follows their first `depth`, and drops those that end there.
 fn by_next_word(corpus: Corpus, places: [Place], depth: Size) -> Map<TermId, List<Place>> {
-  proved require is_in_order(places)
+  proved require is_in_order(places) and every place in places { corpus.has_room(place, 0) }
   claim are_branches(corpus, result, places, depth)
-  claim every _, branch in result { is_in_order(branch) }
+  claim every _, branch in result { branch.size > 0 and is_in_order(branch) }
   claim are_in_branches(corpus, result, places, depth)
 
   var branches = Map<TermId, List<Place>>()
   for done, place in places {
     invariant are_branches(corpus, branches, places[..done], depth)
     invariant are_in_branches(corpus, branches, places[..done], depth)
-    invariant every _, branch in branches { is_in_order(branch) }
+    invariant every _, branch in branches { branch.size > 0 and is_in_order(branch) }
 
     if corpus.suffix(place).get(depth) is some(word) {
       branches.get_or_insert(word, []).push(place)
@@ -124,6 +124,7 @@ fn by_next_word(corpus: Corpus, places: [Place], depth: Size) -> Map<TermId, Lis
 
 // Whether all of these suffixes go on past `depth` words, and with the same word.
 fn have_same_word(corpus: Corpus, places: [Place], depth: Size) -> Bool {
+  proved require places.size > 0 and every place in places { corpus.has_room(place, 0) }
   claim if result {
     every place in places {
       corpus.has_room(place, depth + 1)
@@ -160,7 +161,7 @@ pub spec fn begin_alike(corpus: Corpus, a: Place, b: Place, size: Int) -> Bool {
 }
 
 pub spec fn Node.is_within(self, limits: Limits) -> Bool {
-  @depth <= limits.max_words and owners(@places).size >= limits.min_results
+  @places.size > 0 and @depth <= limits.max_words and owners(@places).size >= limits.min_results
 }
 
 // Whether the places of each result come before those of the next.
