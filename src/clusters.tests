@@ -1,12 +1,11 @@
+import ./samples { listed }
+
 fn phrases_in(owner_lists: [List<Size>]) -> List<Phrase> {
   owner_lists.map(owners => Phrase { words: [], weight: 2, owners, places: [] })
 }
 
 fn outline(clusters: [Cluster]) -> List<Text> {
-  clusters.map(cluster => {
-    members = List.filled_by(64, i => i).filter(position => cluster.members.has(position))
-    "phrases {cluster.ranks.sorted()} in {members}"
-  })
+  clusters.map(cluster => "phrases {cluster.ranks.sorted()} in {listed(cluster.members)}")
 }
 
 fn merged(owner_lists: [List<Size>], percent: OverlapPercent = 50) -> List<Text> {

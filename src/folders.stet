@@ -229,6 +229,9 @@ proof fn same_terms_match(
 
 proof fn match_is_contained(item: SearchResult, sentence: Size, start: Size, name: [Text]) {
   require sentence < item.sentences.size, name.size > 0
+
+  // All text is this short, but a program that imports the package has to be told so here.
+  require every word in name { word.size <= Size.max_items() }
   require matches_at(item.sentences[sentence], start, name)
   claim contains(item, name)
 }

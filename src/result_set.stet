@@ -20,10 +20,6 @@ pub fn ResultSet.of(positions: [Size]) -> ResultSet {
   set
 }
 
-pub fn ResultSet.has(self, position: Int) -> Bool {
-  0 <= position < @words.size * 64 and (@words[position / 64] >> (position % 64)) & 1 == 1
-}
-
 fn ResultSet.add(edit self, position: Size) {
   claim every other: Int { @has(other) == (other == position or (old self).has(other)) }
 
@@ -63,6 +59,10 @@ pub fn ResultSet.count_shared(self, other: ResultSet) -> Size {
   proof shared_items(self, other)
   proof shared_items(other, self)
   total
+}
+
+pub spec fn ResultSet.has(self, position: Int) -> Bool {
+  0 <= position < @words.size * 64 and has_bit(@words[position / 64], position % 64)
 }
 
 // The positions in the set, in ascending order.

@@ -1,3 +1,5 @@
+import ./samples { listed }
+
 // These span several words, and are few enough that two lists often overlap.
 type Position = Size where it < 200
 
@@ -7,9 +9,7 @@ test "a set agrees with a plain one" (a: [Position], b: [Position]) {
   expect set.count_shared(ResultSet.of(b)) == Set.of(a).intersection(Set.of(b)).size
 
   set.add_all(ResultSet.of(b))
-  for position in -1..300 {
-    expect set.has(position) == (a + b).any(given => given == position)
-  }
+  expect listed(set) == Set.of(a + b).keys().sorted()
 }
 
 test "positions at the edges of a word are told apart" {

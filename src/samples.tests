@@ -1,6 +1,7 @@
 // Short ways for tests to write their input.
 
 import ./corpus { Corpus, SearchResult }
+import ./result_set { ResultSet }
 
 pub fn words(text: Str) -> List<Text> { text.words().map(word => Text(word)) }
 
@@ -12,4 +13,9 @@ pub fn results_of(texts: [Str]) -> List<SearchResult> {
 // The results of a search for "crane", with "the", "of" and "a" as filler.
 pub fn corpus_of(texts: [Str]) -> Corpus {
   Corpus.new(results_of(texts), words("crane"), words("the of a"))
+}
+
+// The positions below 300 that are in a set.
+pub fn listed(set: ResultSet) -> List<Size> {
+  List.filled_by(300, index => Size(index)).filter(at => set.count_shared(ResultSet.of([at])) == 1)
 }
