@@ -14,8 +14,9 @@ import ./src/folders
 import ./src/phrases
 import ./src/rules {
   are_distinct, is_ascending, is_filed, is_quoted, is_ranked, leaves_none_out, lists, members_fit,
-  says_something,
+  says_something, share_no_word,
 }
+import ./src/shared_words
 import ./src/suffix_tree
 
 pub type SearchResult = corpus.SearchResult
@@ -96,6 +97,11 @@ pub fn group(
   // No two folders have mostly the same results.
   claim are_distinct(result.folders, options.overlap_percent)
 
+  // Returning no folders would keep all of those rules, so this says when it may.
+  claim if result.folders.is_empty() and options.max_folders > 0 and options.max_candidates > 0 {
+    share_no_word(results, options.min_results, query, filler)
+  }
+
   claim result.folders.size <= options.max_folders
   claim is_ranked(result.folders)
 
@@ -103,6 +109,8 @@ pub fn group(
   limits = suffix_tree.Limits { max_words: options.max_words, min_results: options.min_results }
   shared = phrases.ranked(text, suffix_tree.build(text, limits))
   prove every phrase in shared { phrase.owners.size >= options.min_results }
+  prove if shared.is_empty() { shared_words.none_is_shared(text, options.min_results) }
+  proof shared_words.no_word_is_shared(text, results, options.min_results, query, filler)
   merged = clusters.merge(
     clusters.candidates(shared, options.max_candidates),
     options.overlap_percent,

@@ -20,9 +20,11 @@ pub data Cluster { ranks: List<Size>, members: ResultSet }
 // phrases of a copied page can't use up the limit.
 pub fn candidates(phrases: [Phrase], limit: Size) -> List<Cluster> {
   claim every cluster in result { cluster.is_sound(phrases) }
+  claim if phrases.size > 0 and limit > 0 { result.size > 0 }
 
   var clusters = List<Cluster>(), positions = Map<List<Size>, Size>()
   for rank, phrase in phrases {
+    invariant if rank > 0 and limit > 0 { clusters.size > 0 }
     invariant every cluster in clusters { cluster.is_sound(phrases) }
     invariant every owners, at in positions {
       at < clusters.size and every position: Int {
@@ -51,6 +53,7 @@ pub fn merge(
   proved require every cluster in clusters { cluster.is_sound(phrases) }
   claim every cluster in result { cluster.is_sound(phrases) }
   claim are_apart(result, percent)
+  claim if clusters.size > 0 { result.size > 0 }
 
   var merged = List<Cluster>()
   for cluster in clusters { add(edit merged, cluster, percent, phrases) }
@@ -67,7 +70,7 @@ fn add(
   proved require cluster.is_sound(phrases) and every other in merged { other.is_sound(phrases) }
   proved require are_apart(merged, percent)
   claim every other in merged { other.is_sound(phrases) }
-  claim are_apart(merged, percent)
+  claim are_apart(merged, percent) and merged.size > 0
 
   var position = merged.size
   while merged.find_where(other => is_mostly_same(other.members, cluster.members, percent))

@@ -3,7 +3,7 @@
 
 import unicode
 
-import ./rules { has_letter_or_digit }
+import ./rules { has_letter_or_digit, is_content, is_key_of }
 
 // One search result. Its title and each sentence of its summary is a list of words.
 pub data SearchResult { sentences: List<List<Text>> }
@@ -37,8 +37,9 @@ type Vocabulary {
 
 pub fn Corpus.new(results: [SearchResult], query: [Text], filler: [Text]) -> Corpus {
   claim result.stands_for(results)
-  claim result.sets_apart(query) and result.sets_apart(filler)
-  claim every term in result.terms { term.role != :content or has_letter_or_digit(term.key) }
+  claim every term in result.terms {
+    (term.role == :content) == is_content(term.key, query, filler)
+  }
 
   var vocabulary = Vocabulary { query: keys_of(query), filler: keys_of(filler) }
   var numbered = List<List<List<TermId>>>()
@@ -65,7 +66,7 @@ pub fn Corpus.role(self, id: TermId) -> Role {
 }
 
 fn keys_of(words: [Text]) -> Set<Text> {
-  claim every word in words { result.has(unicode.name_key(word)) }
+  claim every key: Text { result.has(key) == is_key_of(key, words) }
 
   Set.of(words.map(word => unicode.name_key(word)))
 }
@@ -138,13 +139,6 @@ pub spec fn Corpus.stands_for(self, results: [SearchResult]) -> Bool {
     and every i in 0..results.size { sentences_match(@results[i], results[i].sentences, @terms) }
 }
 
-// Whether none of these words is taken for a content word.
-pub spec fn Corpus.sets_apart(self, words: [Text]) -> Bool {
-  every term in @terms {
-    term.role != :content or every word in words { unicode.name_key(word) != term.key }
-  }
-}
-
 spec fn sentences_match(numbered: [List<TermId>], sentences: [List<Text>], terms: [Term]) -> Bool {
   numbered.size == sentences.size
     and every i in 0..sentences.size { words_match(numbered[i], sentences[i], terms) }
@@ -160,9 +154,8 @@ spec fn Vocabulary.is_sound(self) -> Bool {
   (every key, id in @ids { id < @terms.size and @terms[id].key == key })
     and (every id, term in @terms { @ids.get(term.key) == id })
     and every term in @terms {
-      if term.role == :content {
-        has_letter_or_digit(term.key) and not (@query.has(term.key) or @filler.has(term.key))
-      }
+      (term.role == :content)
+        == (has_letter_or_digit(term.key) and not (@query.has(term.key) or @filler.has(term.key)))
     }
 }
 

@@ -25,6 +25,8 @@ pub fn ranked(corpus: Corpus, nodes: [Node]) -> List<Phrase> {
     any node in nodes { phrase.is_from(node) }
   }
 
+  claim if (any node in nodes { begins_with_content(corpus, node) }) { result.size > 0 }
+
   var phrases = nodes.filter_map(node => phrase_of(corpus, node))
   phrases.sort_by(phrase => {
     first = phrase.places[0]
@@ -38,6 +40,7 @@ pub fn ranked(corpus: Corpus, nodes: [Node]) -> List<Phrase> {
 fn phrase_of(corpus: Corpus, node: Node) -> Phrase? {
   proved require node.is_sound(corpus) and node.places.size > 0
   claim if result is some(phrase) { phrase.is_sound(corpus) and phrase.is_from(node) }
+  claim if begins_with_content(corpus, node) { result is not none }
 
   path = corpus.suffix(node.places[0])[..node.depth]
   last = try path.find_last_where(word => corpus.role(word) != :filler)
@@ -88,4 +91,12 @@ pub spec fn Phrase.is_from(self, node: Node) -> Bool {
 pub spec fn is_at(corpus: Corpus, words: [TermId], place: Place) -> Bool {
   corpus.has_room(place, words.size)
     and every offset in 0..words.size { corpus.word_at(place, offset) == words[offset] }
+}
+
+// Whether the node hangs from the root, by a content word.
+pub spec fn begins_with_content(corpus: Corpus, node: Node) -> Bool {
+  if node.parent_depth > 0 or node.depth == 0 or node.places.is_empty() { return false }
+
+  word = corpus.word_at(node.places[0], 0)
+  0 <= word < corpus.terms.size and corpus.terms[word].role == :content
 }

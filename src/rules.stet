@@ -84,17 +84,45 @@ pub spec fn is_quoted(phrase: [Text], results: [SearchResult]) -> Bool {
 
 // Whether the phrase has a word that isn't punctuation and is in neither list, in any case.
 pub spec fn says_something(phrase: [Text], query: [Text], filler: [Text]) -> Bool {
-  any word in phrase {
-    has_letter_or_digit(unicode.name_key(word))
-      and not is_among(word, query)
-      and not is_among(word, filler)
-  }
+  any word in phrase { is_content(unicode.name_key(word), query, filler) }
+}
+
+pub spec fn is_content(key: Str, query: [Text], filler: [Text]) -> Bool {
+  has_letter_or_digit(key) and not is_key_of(key, query) and not is_key_of(key, filler)
 }
 
 pub spec fn has_letter_or_digit(word: Str) -> Bool {
   any c in word.chars { unicode.is_letter(c) or unicode.is_digit(c) }
 }
 
-pub spec fn is_among(word: Str, words: [Text]) -> Bool {
-  any other in words { unicode.name_key(other) == unicode.name_key(word) }
+// `group` works out each of these keys, so they do return. Saying so here lets a proof use this for
+// every key at once.
+pub spec fn is_key_of(key: Str, words: [Text]) -> Bool {
+  any word in words {
+    unicode.name_key(word) returns _ and unicode.name_key(word) == key
+  }
+}
+
+// Whether no word that could be a label is in as many as `count` results, in any case.
+pub spec fn share_no_word(
+  results: [SearchResult],
+  count: Int,
+  query: [Text],
+  filler: [Text],
+) -> Bool {
+  every key: Text {
+    every positions: List<Size> {
+      if is_content(key, query, filler) and all_have(results, positions, key) {
+        positions.size < count
+      }
+    }
+  }
+}
+
+// Whether these are different results, and each has a word with this key.
+pub spec fn all_have(results: [SearchResult], positions: [Size], key: Str) -> Bool {
+  is_ascending(positions) and every position in positions {
+    position < results.size
+      and any sentence in results[position].sentences { is_key_of(key, sentence) }
+  }
 }

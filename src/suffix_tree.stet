@@ -18,9 +18,24 @@ pub data Node { parent_depth: Size, depth: Size, places: List<Place> }
 pub fn build(corpus: Corpus, limits: Limits) -> List<Node> {
   claim every node in result { node.is_sound(corpus) and node.is_within(limits) }
 
+  // Any word that enough results share begins a branch, unless it's filler.
+  claim every word: TermId {
+    if limits.max_words > 0 and is_shared(corpus, word, limits.min_results) {
+      has_branch(corpus, result, 0, word)
+    }
+  }
+
   root = Node { parent_depth: 0, depth: 0, places: starting_places(corpus) }
   var nodes = List<Node>(), level = children(corpus, root, limits)
+  spec top = level
+  prove every word: TermId {
+    if is_shared(corpus, word, limits.min_results) {
+      follows_often(corpus, root.places, 0, word, limits.min_results)
+    }
+  }
+
   for done in 0..limits.max_words {
+    invariant if done == 0 { nodes.is_empty() and level == top } else { top.is_prefix_of(nodes) }
     invariant every node in level { node.depth > done }
     invariant every node in level { node.is_sound(corpus) and node.is_within(limits) }
 
@@ -80,11 +95,25 @@ fn children(corpus: Corpus, parent: Node, limits: Limits) -> List<Node> {
   proved require parent.is_sound(corpus)
   claim every node in result { node.is_sound(corpus) and node.is_within(limits) }
   claim every node in result { node.depth > parent.depth }
+  claim every word: TermId {
+    if parent.depth < limits.max_words
+        and follows_often(corpus, parent.places, parent.depth, word, limits.min_results) {
+      has_branch(corpus, result, parent.depth, word)
+    }
+  }
 
   if parent.depth >= limits.max_words { return [] }
 
   var nodes = List<Node>()
-  for _, places in by_next_word(corpus, parent.places, parent.depth) {
+  branches = by_next_word(corpus, parent.places, parent.depth)
+  proof common_words_branch(corpus, branches, parent.places, parent.depth, limits.min_results)
+  for _, places in branches {
+    invariant every word, branch in branches {
+      if not _rest.has(word) and owners(branch).size >= limits.min_results {
+        has_branch(corpus, nodes, parent.depth, word)
+      }
+    }
+
     if owners(places).size < limits.min_results { continue }
 
     prove are_complete(corpus, places, parent.depth + 1)
@@ -221,5 +250,77 @@ spec fn are_starts_before(
     places.has(place)
       == (can_start(corpus, place)
         and (place.owner, place.sentence, place.start) < (owner, sentence, start))
+  }
+}
+
+// Whether this word isn't filler, and is in at least `count` results.
+pub spec fn is_shared(corpus: Corpus, word: TermId, count: Int) -> Bool {
+  word < corpus.terms.size and corpus.terms[word].role != :filler and any positions: List<Size> {
+    is_ascending(positions) and positions.size >= max(count, 1) and every position in positions {
+      any place: Place { place.owner == position and corpus.word_at(place, 0) == word }
+    }
+  }
+}
+
+// Whether this word comes `depth` words after some of these places, in at least `count` results.
+spec fn follows_often(
+  corpus: Corpus,
+  places: [Place],
+  depth: Int,
+  word: TermId,
+  count: Int,
+) -> Bool {
+  any positions: List<Size> {
+    follows_in(corpus, places, depth, word, positions) and positions.size >= max(count, 1)
+  }
+}
+
+spec fn follows_in(
+  corpus: Corpus,
+  places: [Place],
+  depth: Int,
+  word: TermId,
+  positions: [Size],
+) -> Bool {
+  is_ascending(positions) and every position in positions {
+    any place in places {
+      place.owner == position and corpus.word_at(place, depth) == word
+    }
+  }
+}
+
+// Whether some node's edge begins with this word, `depth` words below the root.
+pub spec fn has_branch(corpus: Corpus, nodes: [Node], depth: Int, word: TermId) -> Bool {
+  any node in nodes {
+    node.parent_depth == depth
+      and node.depth > depth
+      and node.places.size > 0
+      and corpus.word_at(node.places[0], depth) == word
+  }
+}
+
+proof fn common_words_branch(
+  corpus: Corpus,
+  branches: Map<TermId, List<Place>>,
+  places: [Place],
+  depth: Size,
+  count: Size,
+) {
+  require are_in_branches(corpus, branches, places, depth)
+  claim every word: TermId {
+    if follows_often(corpus, places, depth, word, count) {
+      branches.get(word) is some(branch) and owners(branch).size >= count
+    }
+  }
+
+  prove every word: TermId {
+    every positions: List<Size> {
+      if follows_in(corpus, places, depth, word, positions) and positions.size > 0 {
+        branches.get(word) is some(branch) and owners(branch).size >= positions.size
+      }
+    }
+  } by {
+    prove branches.has(word)
+    pigeonhole(positions, position => position, owners(branches[word]))
   }
 }
