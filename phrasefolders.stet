@@ -128,6 +128,12 @@ fn best(take all: List<Folder>, count: Size) -> List<Folder> {
   proved require every folder in all { folder.score >= 0 }
   claim result.size == min(count, (old all).size) and is_ranked(result)
   claim every folder in result { (old all).has(folder) }
+
+  // No folder is dropped for one with a lower score.
+  claim every folder in old all {
+    result.has(folder) or every kept in result { kept.score >= folder.score }
+  }
+
   claim every percent: Int {
     if are_distinct(old all, percent) { are_distinct(result, percent) }
   }

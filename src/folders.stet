@@ -28,6 +28,7 @@ pub fn Folder.label(self) -> Text {
 
   // No word is cut or changed, so what `group` claims of phrases holds for labels too.
   claim result == @phrases[0].join(" ")
+  claim every word in @phrases[0] { result.contains(word) }
 
   @phrases[0].join(" ")
 }
