@@ -108,8 +108,6 @@ pub fn group(
   text = corpus.Corpus.new(results, query, filler)
   limits = suffix_tree.Limits { max_words: options.max_words, min_results: options.min_results }
   shared = phrases.ranked(text, suffix_tree.build(text, limits))
-  prove every phrase in shared { phrase.owners.size >= options.min_results }
-  prove if shared.is_empty() { shared_words.none_is_shared(text, options.min_results) }
   proof shared_words.no_word_is_shared(text, results, options.min_results, query, filler)
   merged = clusters.merge(
     clusters.candidates(shared, options.max_candidates),

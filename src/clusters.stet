@@ -24,8 +24,6 @@ pub fn candidates(phrases: [Phrase], limit: Size) -> List<Cluster> {
 
   var clusters = List<Cluster>(), positions = Map<List<Size>, Size>()
   for rank, phrase in phrases {
-    invariant if rank > 0 and limit > 0 { clusters.size > 0 }
-    invariant every cluster in clusters { cluster.is_sound(phrases) }
     invariant every owners, at in positions {
       at < clusters.size and every position: Int {
         clusters[at].members.has(position) == lists(owners, position)

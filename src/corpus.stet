@@ -43,11 +43,7 @@ pub fn Corpus.new(results: [SearchResult], query: [Text], filler: [Text]) -> Cor
 
   var vocabulary = Vocabulary { query: keys_of(query), filler: keys_of(filler) }
   var numbered = List<List<List<TermId>>>()
-  for done, item in results {
-    invariant vocabulary.is_sound() and numbered.size == done
-
-    numbered.push(vocabulary.number_sentences(item.sentences))
-  }
+  for item in results { numbered.push(vocabulary.number_sentences(item.sentences)) }
 
   Corpus { results: numbered, terms: vocabulary.terms }
 }

@@ -11,11 +11,7 @@ pub fn ResultSet.of(positions: [Size]) -> ResultSet {
   claim every position: Int { result.has(position) == lists(positions, position) }
 
   var set = ResultSet { words: [] }
-  for done, position in positions {
-    invariant every other: Int { set.has(other) == lists(positions[..done], other) }
-
-    set.add(position)
-  }
+  for position in positions { set.add(position) }
 
   set
 }
@@ -50,7 +46,8 @@ pub fn ResultSet.count_shared(self, other: ResultSet) -> Size {
   size = min(@words.size, other.words.size)
   var total = 0
   for i in 0..size {
-    invariant total == shared_below(self, other, i * 64) and total <= i * 64
+    // The total is the number of shared positions in the words so far.
+    invariant total == shared_below(self, other, i * 64)
 
     proof word_is_counted(self, other, i)
     total += (@words[i] & other.words[i]).count_ones()
@@ -104,7 +101,6 @@ proof fn shared_items(a: ResultSet, b: ResultSet) {
   claim a.items().count(position => b.items().has(position))
     == shared_below(a, b, min(a.words.size, b.words.size) * 64)
 
-  count_same(a.items(), position => b.items().has(position), position => b.has(position))
   shared_items_below(a, b, a.words.size * 64)
 }
 

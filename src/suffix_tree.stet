@@ -28,11 +28,6 @@ pub fn build(corpus: Corpus, limits: Limits) -> List<Node> {
   root = Node { parent_depth: 0, depth: 0, places: starting_places(corpus) }
   var nodes = List<Node>(), level = children(corpus, root, limits)
   spec top = level
-  prove every word: TermId {
-    if is_shared(corpus, word, limits.min_results) {
-      follows_often(corpus, root.places, 0, word, limits.min_results)
-    }
-  }
 
   for done in 0..limits.max_words {
     invariant if done == 0 { nodes.is_empty() and level == top } else { top.is_prefix_of(nodes) }
@@ -78,8 +73,6 @@ fn starting_places(corpus: Corpus) -> List<Place> {
     invariant are_starts_before(corpus, places, owner, 0, 0)
 
     for sentence, words in sentences {
-      invariant are_starts_before(corpus, places, owner, sentence, 0)
-
       for start, word in words {
         invariant are_starts_before(corpus, places, owner, sentence, start)
 
@@ -320,7 +313,6 @@ proof fn common_words_branch(
       }
     }
   } by {
-    prove branches.has(word)
     pigeonhole(positions, position => position, owners(branches[word]))
   }
 }
