@@ -114,3 +114,21 @@ test "by default two folders merge if they share 51 results of 100, and not if t
   sizes = group(results, [], []).folders.map(folder => folder.members.size)
   expect sizes == if shared == 51 { [149] } else { [100, 100] }
 }
+
+test "limits above the defaults are kept, and a tree with many branches loses none" {
+  // The third result of each topic makes its two-word phrase a node of the tree's second level.
+  topics = List.filled_by(600, index => "first{index} second{index}")
+  results = topics.flat_map(topic => results_of([topic, topic, words(topic)[0]]))
+  grouping = group(results, [], [], Options { max_folders: 600, max_candidates: 1200 })
+  expect grouping.folders.map(folder => folder.label()) == topics
+  expect grouping.leftovers == []
+}
+
+test "a long phrase is found though the tree branches at each of its words" {
+  title = words("one two three four five six seven eight nine ten eleven twelve")
+  beginnings = List.filled_by(title.size, last => SearchResult { sentences: [title[..last + 1]] })
+  options = Options { max_words: 12, overlap_percent: 99, max_folders: 100 }
+  folders = group(beginnings + results_of([title.join(" ")]), [], [], options).folders
+  expect folders.filter(folder => folder.members == [11, 12]).map(folder => folder.phrases[0])
+    == [title]
+}

@@ -34,3 +34,7 @@ test "the label is the best phrase, as it's most often written" {
 test "of two spellings that are as common, the earlier is used" {
   expect folder_of(["Origami", "origami"]).label() == "Origami"
 }
+
+test "the usual spelling may first turn up late in the results" {
+  expect folder_of(List.filled(200, "ORIGAMI") + List.filled(201, "Origami")).label() == "Origami"
+}
