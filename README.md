@@ -53,14 +53,26 @@ demo/main.stet has a small tokenizer and 18 results for "crane". It can also gro
     tmp/demo demo/cranes.txt crane cranes
 
 ## What's proved
-These hold for every call of `group` that returns. "In any case" means as compared by `unicode.name_key`, which is taken on trust.
-- Every result in a labeled folder contains at least one of that folder's phrases, within one sentence, in any case.
-- Every folder has a phrase, and each phrase has a word that isn't a filler or query word in any case.
+`group` always returns, for any tokens and options. It doesn't panic or loop forever, unless memory runs out. In what it returns:
+- A labeled folder has exactly the results that contain one of its phrases, within one sentence, in any case. It has at least `min_results` of them.
+- Every folder has a phrase. Each phrase has at most `max_words` words, and one of those isn't filler, punctuation or a query word, in any case.
 - No phrase crosses a sentence boundary: each is copied letter for letter from one sentence of a result.
-- Every result is in a labeled folder or among the leftovers, and never in both.
+- `label()` is the whole of a folder's first phrase, with a space between its words.
+- Every result is in a labeled folder or among the leftovers, and never in both. Members and leftovers are in the order of the input, with none repeated.
+- No two folders have mostly the same results. That is, those that they share are never more than `overlap_percent` of each.
 - There are at most `max_folders` folders, in order of their scores.
+- There's at least one folder if `min_results` results share a word that isn't filler, punctuation or a query word, unless `max_folders` or `max_candidates` is 0.
+
+The claims are on `group` and `Folder.label`, and src/rules.stet defines their terms. They take Stet's own libraries on trust. "In any case" means as compared by `unicode.name_key`, and punctuation is a token whose key has no letter or digit. A word is whatever you pass as one, so "the crane" as a single token isn't filler.
 
 ## What's only tested
-Returning no labeled folders would satisfy those claims, so that the right ones are found is only tested. That covers finding every shared phrase and every result that has it, the scores, the merging, keeping the best folders, and that no two have mostly the same members. tests/model.tests compares all of this with a plain version that has no tree. `label()`, which joins a phrase's words, is tested too.
+One poor folder would satisfy those claims, so that the right ones are found is only tested. That covers:
+- finding every shared phrase, and keeping filler off its ends
+- the scores, the order of a folder's phrases, and which spelling is shown
+- which phrases merge, and that those which aren't alike stay apart
+- that the phrases and folders kept under `max_candidates` and `max_folders` are the best ones
 
-That `group` never panics is tested, with generated tokens and options, and with large input in test/large.stet. Some of its indexes and sums are checked at run time.
+tests/model.tests compares all of this with a plain version that has no tree, on generated searches of up to 299 results. Examples cover the defaults in the table above, and deep and wide trees. test/large.stet checks the answers for 50,000 results. It prints its times, but nothing checks speed or memory.
+
+## What's checked at run time
+`label()` panics on a folder with no phrases. `group` never returns one, so that only concerns a folder that you build or edit yourself.
