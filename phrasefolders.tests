@@ -64,6 +64,14 @@ test "results that share only filler, query words and punctuation are left over"
   expect outline(grouped(["The Crane , of the CRANE", "the crane , of the crane"])) == ["[0, 1]"]
 }
 
+test "a numeral such as Ⅶ or 〇 is a word, and isn't cut from a label" {
+  kings = ["Henry Ⅶ", "Henry Ⅷ", "Henry Ⅶ", "Henry Ⅷ"]
+  expect outline(group(results_of(kings), ["Henry"], []))
+    == ["Henry Ⅶ [0, 2]", "Henry Ⅷ [1, 3]", "[]"]
+
+  expect outline(grouped(["二 〇 二 〇", "二 〇 二 〇"])) == ["二 〇 二 〇 [0, 1]", "[]"]
+}
+
 test "the same words on both sides of a sentence boundary don't make a phrase" {
   expect outline(grouped(["heavy lifting", "heavy lifting", "heavy. lifting"], Options {
     overlap_percent: 99,
