@@ -3,7 +3,7 @@
 
 import unicode
 
-import ./rules { has_letter_or_digit, is_content, is_key_of }
+import ./rules { is_content, is_key_of, is_only_punctuation }
 
 // One search result. Its title and each sentence of its summary is a list of words.
 pub data SearchResult { sentences: List<List<Text>> }
@@ -110,7 +110,7 @@ fn Vocabulary.role_of(self, key: Str) -> Role {
 
 // Many tokenizers keep commas and dashes as tokens, and nobody wants a folder named ",".
 fn is_punctuation(token: Str) -> Bool {
-  claim result == not has_letter_or_digit(token)
+  claim result == is_only_punctuation(token)
 
   not token.chars.any(c => unicode.is_letter(c) or unicode.is_digit(c))
 }
@@ -151,7 +151,7 @@ spec fn Vocabulary.is_sound(self) -> Bool {
     and (every id, term in @terms { @ids.get(term.key) == id })
     and every term in @terms {
       (term.role == :content)
-        == (has_letter_or_digit(term.key) and not (@query.has(term.key) or @filler.has(term.key)))
+        == not (is_only_punctuation(term.key) or @query.has(term.key) or @filler.has(term.key))
     }
 }
 

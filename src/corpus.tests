@@ -22,6 +22,30 @@ test "a token with no letter or digit is filler" {
   expect roles(corpus) == [:filler, :filler, :filler, :content, :content, :content]
 }
 
+// Returns the code points in a Unicode category that, as a token of their own, don't get this role.
+fn without_role(category: Str, role: Role) -> List<Int> {
+  ranges = unicode.category_ranges(category) else panic("there's no such category")
+  var found = List<Int>()
+  for range in ranges.chunks(2) {
+    for code in range[0]..=range[1] {
+      c = Char.of(u32(code)) else panic("these categories have no surrogates")
+      corpus = Corpus.new([SearchResult { sentences: [["{c}"]] }], [], [])
+      if roles(corpus) != [role] { found.push(code) }
+    }
+  }
+
+  found
+}
+
+test "every letter and numeral in Unicode is a word" {
+  expect without_role(each("L", "N"), :content) == []
+}
+
+test "no punctuation, symbol, space or mark is a word, but for the iota that's written as a mark" {
+  expect without_role(each("P", "S", "Z", "Cc", "Cf"), :filler) == []
+  expect without_role("M", :filler) == [0x345]
+}
+
 test "a suffix stops at the end of its sentence" {
   corpus = corpus_of(["red tower crane. for hire"])
   expect corpus.suffix(Place { owner: 0, sentence: 0, start: 1 }) == [1, 2]

@@ -88,11 +88,19 @@ pub spec fn says_something(phrase: [Text], query: [Text], filler: [Text]) -> Boo
 }
 
 pub spec fn is_content(key: Str, query: [Text], filler: [Text]) -> Bool {
-  has_letter_or_digit(key) and not is_key_of(key, query) and not is_key_of(key, filler)
+  not is_only_punctuation(key) and not is_key_of(key, query) and not is_key_of(key, filler)
 }
 
-pub spec fn has_letter_or_digit(word: Str) -> Bool {
-  any c in word.chars { unicode.is_letter(c) or unicode.is_digit(c) }
+// This lists what may be passed over without being listed as filler, where the code lists what
+// makes a word. So a kind of character that either one forgets breaks a proof.
+pub spec fn is_only_punctuation(word: Str) -> Bool {
+  every c in word.chars {
+    unicode.category(c) is :connector_punctuation | :dash_punctuation | :open_punctuation
+      | :close_punctuation | :initial_punctuation | :final_punctuation | :other_punctuation
+      | :math_symbol | :currency_symbol | :modifier_symbol | :other_symbol | :nonspacing_mark
+      | :spacing_mark | :enclosing_mark | :space_separator | :line_separator | :paragraph_separator
+      | :control | :format | :surrogate | :private_use | :unassigned
+  }
 }
 
 // `group` works out each of these keys, so they do return. Saying so here lets a proof use this for
