@@ -17,7 +17,7 @@
 - A phrase's weight is 2 for each content word and 1 for each query word, up to 6. Its score is that times the number of results that contain it. A tie goes to the longer phrase, and then to the earlier one.
 - A folder's score adds up, for each member, the weight of the first of its phrases that the member contains. A tie goes to the folder with the better label.
 - A phrase may have filler inside it, but not at either end. It may begin or end with a query word.
-- A word that's both filler and a query word is filler. So is a token with no letter or digit.
+- A word that's both filler and a query word is filler. So is a token with no letter or numeral. Ⅶ, 〇 and ½ are numerals.
 - Only the caller's sentences are boundaries. A "." token inside one is just filler, as in "St . Louis".
 - A phrase that's always followed by the same words gives way to the longer phrase.
 - Phrases are merged best first. Each is compared with a folder's members so far, and not with its single phrases, so a chain of similar phrases can end up in two folders.

@@ -63,7 +63,7 @@ demo/main.stet has a small tokenizer and 18 results for "crane". It can also gro
 - There are at most `max_folders` folders, in order of their scores.
 - There's at least one folder if `min_results` results share a word that isn't filler, punctuation or a query word, unless `max_folders` or `max_candidates` is 0.
 
-The claims are on `group` and `Folder.label`, and src/rules.stet defines their terms. They take Stet's own libraries on trust. "In any case" means as compared by `unicode.name_key`, and punctuation is a token whose key has no letter or digit. A word is whatever you pass as one, so "the crane" as a single token isn't filler.
+The claims are on `group` and `Folder.label`, and src/rules.stet defines their terms. They take Stet's own libraries on trust. "In any case" means as compared by `unicode.name_key`, and punctuation is a token whose key has no letter or numeral. A word is whatever you pass as one, so "the crane" as a single token isn't filler.
 
 ## What's only tested
 One poor folder would satisfy those claims, so that the right ones are found is only tested. That covers:

@@ -112,7 +112,13 @@ fn Vocabulary.role_of(self, key: Str) -> Role {
 fn is_punctuation(token: Str) -> Bool {
   claim result == is_only_punctuation(token)
 
-  not token.chars.any(c => unicode.is_letter(c) or unicode.is_digit(c))
+  not token.chars.any(c => is_letter_or_numeral(unicode.category(c)))
+}
+
+// Numerals include Ⅶ, 〇 and ½, which aren't digits.
+fn is_letter_or_numeral(category: unicode.Category) -> Bool {
+  category is :uppercase_letter | :lowercase_letter | :titlecase_letter | :modifier_letter
+    | :other_letter | :decimal_number | :letter_number | :other_number
 }
 
 // Whether the sentence at a place has at least this many words from there on.

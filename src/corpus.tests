@@ -17,7 +17,7 @@ test "a word that is in both lists is filler" {
   expect roles(corpus) == [:filler, :query]
 }
 
-test "a token with no letter or digit is filler" {
+test "a token with no letter or numeral is filler" {
   corpus = Corpus.new([SearchResult { sentences: [["", "—", ",", "c++", "747", "鶴"]] }], [], [])
   expect roles(corpus) == [:filler, :filler, :filler, :content, :content, :content]
 }
