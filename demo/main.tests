@@ -33,3 +33,20 @@ test "a file's lines are grouped for the words that follow its name" {
 
     """
 }
+
+// Returns the titles of the folders for a page of results.
+fn titles_for(page: Str, query: Str) -> List<Text> {
+  var stdout = FakeStdout.new()
+  with Console = edit stdout { show_search(page, query) }
+  output = stdout.out.utf8_lossy()
+  output.lines().filter(line => not line.starts_with(" ")).map(line => Text(line))
+}
+
+test "punctuation in the query doesn't make it a label" {
+  expect titles_for("Tower crane\nPaper crane", "what is a crane?") == ["Other results (2)"]
+  expect titles_for("Node.js streams\nInstall Node.js", "node.js") == ["Other results (2)"]
+}
+
+test "quotation marks in the results don't make the query a label" {
+  expect titles_for("Tower “crane”\nPaper “crane”", "crane") == ["Other results (2)"]
+}
