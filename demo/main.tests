@@ -50,3 +50,27 @@ test "punctuation in the query doesn't make it a label" {
 test "quotation marks in the results don't make the query a label" {
   expect titles_for("Tower “crane”\nPaper “crane”", "crane") == ["Other results (2)"]
 }
+
+test "results that only repeat the query get no folder" (pieces: [Text]) {
+  query = unicode.words(pieces.join(each(" ", ".", "? ", "”"))).join(" ")
+  expect titles_for("{query}\n{query}\n", query) == ["Other results (2)"]
+}
+
+test "a word is the same whatever punctuation is around it, in the query or a result" {
+  ranges = unicode.category_ranges("P") else panic("there's no such category")
+  for range in ranges.chunks(2) {
+    for code in range[0]..=range[1] {
+      mark = Char.of(u32(code)) else panic("no punctuation is a surrogate")
+      if mark == '#' { continue }
+
+      page = "{mark}heron{mark} {mark}crane{mark}\n{mark}crane{mark} heron"
+      expect titles_for(page, "crane") == ["heron (2)", "Other results (0)"]
+      expect titles_for("crane\ncrane", "{mark}crane{mark}") == ["Other results (2)"]
+    }
+  }
+}
+
+test "C++ and C# stay apart, and a mark that stands alone stays in its label" {
+  expect titles_for("C++\nC#\nC++\nC#\nrock & roll\nrock & roll", "")
+    == ["rock & roll (2)", "C++ (2)", "C# (2)", "Other results (0)"]
+}
