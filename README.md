@@ -31,7 +31,7 @@ Other: [3]
 
 A folder has `phrases` (best first), `members` (positions in `results`) and a `score`. `label()` is its best phrase. A member may be there for one of the other phrases, so show a few of them if you have room.
 
-Words are compared without regard to case, but aren't stemmed, so put "cranes" in the query too. If a word such as your site's name is in nearly every result, add it to the filler.
+Split the query and the filler with the tokenizer that you use for the results. Tokens are compared whole, so neither "crane?" nor "paper crane" matches "crane". Words are compared without regard to case, but aren't stemmed, so put "cranes" in the query too. If a word such as your site's name is in nearly every result, add it to the filler.
 
 To change a setting, pass a fourth argument such as `phrasefolders.Options { max_folders: 5 }`.
 

@@ -53,7 +53,8 @@ pub data Grouping {
 }
 
 // Sorts the results of a search into folders. `query` has the words that were searched for, and
-// `filler` has words such as "the" and "of". Words are compared without regard to case.
+// `filler` has words such as "the" and "of". Split both into words just as the results were. Words
+// are compared without regard to case.
 pub fn group(
   results: [SearchResult],
   query: [Text],

@@ -10,7 +10,6 @@ const cranes: Str = embed "cranes.txt"
 const filler = "a an and are as at be by for from how in is it its of on or that the to who with"
 
 const sentence_ends = ascii_set(".!?")
-const word_edges = ascii_set(",;:()\"")
 
 fn main() {
   args = Env.args()
@@ -24,7 +23,10 @@ fn main() {
 fn show_search(page: Str, query: Str) {
   lines = page.lines()
   results = lines.map(line => tokenize(line))
-  print(phrasefolders.group(results, words(query), words(filler)), lines)
+
+  // The query has to be split as the results are, or its words won't be recognized in them.
+  query_words = tokenize(query).sentences.flat_map(sentence => sentence)
+  print(phrasefolders.group(results, query_words, words(filler)), lines)
 }
 
 // This will do for a demo, though it takes the period in "St. Louis" for the end of a sentence.
@@ -32,8 +34,13 @@ fn tokenize(line: Str) -> SearchResult {
   SearchResult { sentences: line.split_in(sentence_ends).map(sentence => words(sentence)) }
 }
 
-fn words(text: Str) -> List<Text> {
-  unicode.words(text).map(word => Text(word.trim_chars(word_edges)))
+fn words(text: Str) -> List<Text> { unicode.words(text).map(word => Text(bare(word))) }
+
+// Drops the punctuation around a word, but not from "C++" or "C#", or a mark that stands alone.
+fn bare(word: Str) -> Str {
+  trimmed =
+    unicode.trim_where(word, c => unicode.is_punctuation_or_symbol(c) and c is not '+' | '#')
+  if trimmed.is_empty() { word } else { trimmed }
 }
 
 fn print(grouping: Grouping, lines: [Str]) {
