@@ -18,5 +18,19 @@ stet new . tool empty
 stet add "$package" local/phrasefolders
 { printf 'must not panic\n\n'; readme_block stet; } > src/main.stet
 
+cat >> src/main.stet <<'END'
+
+// No search and no options can make it panic, and what it returns is safe to index with.
+pub fn show(results: [SearchResult], query: [Text], filler: [Text], options: phrasefolders.Options) {
+  grouping = phrasefolders.group(results, query, filler, options)
+  for folder in grouping.folders {
+    Console.print(folder.label())
+    for member in folder.members { Console.print("{results[member].sentences}") }
+  }
+
+  for position in grouping.leftovers { Console.print("{results[position].sentences}") }
+}
+END
+
 [ "$(stet run src/main.stet)" = "$(readme_block text)" ]
 stet prove
