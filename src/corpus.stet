@@ -28,12 +28,7 @@ pub type Corpus { pub readonly results: List<List<List<TermId>>>, pub readonly t
     }
   }
 
-type Vocabulary {
-  query: Set<Text>,
-  filler: Set<Text>,
-  terms: List<Term> = [],
-  ids: Map<Text, TermId> = Map(),
-}
+type Vocabulary { keys: List<Text> = [], ids: Map<Text, TermId> = Map() }
 
 pub fn Corpus.new(results: [SearchResult], query: [Text], filler: [Text]) -> Corpus {
   claim result.stands_for(results)
@@ -41,11 +36,14 @@ pub fn Corpus.new(results: [SearchResult], query: [Text], filler: [Text]) -> Cor
     (term.role == :content) == is_content(term.key, query, filler)
   }
 
-  var vocabulary = Vocabulary { query: keys_of(query), filler: keys_of(filler) }
+  var vocabulary = Vocabulary {}
   var numbered = List<List<List<TermId>>>()
   for item in results { numbered.push(vocabulary.number_sentences(item.sentences)) }
 
-  Corpus { results: numbered, terms: vocabulary.terms }
+  query_keys = keys_of(query)
+  filler_keys = keys_of(filler)
+  terms = vocabulary.keys.map(key => Term { key, role: role_of(key, query_keys, filler_keys) })
+  Corpus { results: numbered, terms }
 }
 
 // Returns the words from a place to the end of its sentence.
@@ -69,7 +67,7 @@ fn keys_of(words: [Text]) -> Set<Text> {
 
 fn Vocabulary.number_sentences(edit self, sentences: [List<Text>]) -> List<List<TermId>> {
   proved require @is_sound()
-  claim @is_sound() and @extends(old self) and sentences_match(result, sentences, @terms)
+  claim @is_sound() and @extends(old self) and sentences_match(result, sentences, @keys)
 
   var numbered = List<List<TermId>>()
   for sentence in sentences { numbered.push(@number_words(sentence)) }
@@ -79,7 +77,7 @@ fn Vocabulary.number_sentences(edit self, sentences: [List<Text>]) -> List<List<
 
 fn Vocabulary.number_words(edit self, words: [Text]) -> List<TermId> {
   proved require @is_sound()
-  claim @is_sound() and @extends(old self) and words_match(result, words, @terms)
+  claim @is_sound() and @extends(old self) and words_match(result, words, @keys)
 
   var numbered = List<TermId>()
   for word in words { numbered.push(@number(word)) }
@@ -90,22 +88,22 @@ fn Vocabulary.number_words(edit self, words: [Text]) -> List<TermId> {
 fn Vocabulary.number(edit self, word: Str) -> TermId {
   proved require @is_sound()
   claim @is_sound() and @extends(old self)
-  claim result < @terms.size and @terms[result].key == unicode.name_key(word)
+  claim result < @keys.size and @keys[result] == unicode.name_key(word)
 
   key = unicode.name_key(word)
   if @ids.get(key) is some(known) { return known }
 
-  id = @terms.size
-  @terms.push(Term { key, role: @role_of(key) })
+  id = @keys.size
+  @keys.push(key)
   @ids[key] = id
   id
 }
 
 // Filler is tested first, so that the query "how to fold a crane" doesn't lead to labels that begin
 // with "a".
-fn Vocabulary.role_of(self, key: Str) -> Role {
-  if @filler.has(key) or is_punctuation(key) { return :filler }
-  if @query.has(key) { :query } else { :content }
+fn role_of(key: Str, query: Set<Text>, filler: Set<Text>) -> Role {
+  if filler.has(key) or is_punctuation(key) { return :filler }
+  if query.has(key) { :query } else { :content }
 }
 
 // Many tokenizers keep commas and dashes as tokens, and nobody wants a folder named ",".
@@ -136,35 +134,30 @@ pub spec fn Corpus.word_at(self, place: Place, offset: Int) -> Int {
 
 // Whether each word of the results has been replaced by the one term with that word's key.
 pub spec fn Corpus.stands_for(self, results: [SearchResult]) -> Bool {
+  keys = @terms.map(term => term.key)
   @results.size == results.size
     and @terms.all_distinct(term => term.key)
-    and every i in 0..results.size { sentences_match(@results[i], results[i].sentences, @terms) }
+    and every i in 0..results.size { sentences_match(@results[i], results[i].sentences, keys) }
 }
 
-spec fn sentences_match(numbered: [List<TermId>], sentences: [List<Text>], terms: [Term]) -> Bool {
+spec fn sentences_match(numbered: [List<TermId>], sentences: [List<Text>], keys: [Text]) -> Bool {
   numbered.size == sentences.size
-    and every i in 0..sentences.size { words_match(numbered[i], sentences[i], terms) }
+    and every i in 0..sentences.size { words_match(numbered[i], sentences[i], keys) }
 }
 
-spec fn words_match(ids: [TermId], words: [Text], terms: [Term]) -> Bool {
+spec fn words_match(ids: [TermId], words: [Text], keys: [Text]) -> Bool {
   ids.size == words.size and every i in 0..words.size {
-    ids[i] < terms.size and terms[ids[i]].key == unicode.name_key(words[i])
+    ids[i] < keys.size and keys[ids[i]] == unicode.name_key(words[i])
   }
 }
 
 spec fn Vocabulary.is_sound(self) -> Bool {
-  (every key, id in @ids { id < @terms.size and @terms[id].key == key })
-    and (every id, term in @terms { @ids.get(term.key) == id })
-    and every term in @terms {
-      (term.role == :content)
-        == not (is_only_punctuation(term.key) or @query.has(term.key) or @filler.has(term.key))
-    }
+  (every key, id in @ids { id < @keys.size and @keys[id] == key })
+    and every id, key in @keys { @ids.get(key) == id }
 }
 
-// Whether terms have only been added since `earlier`.
+// Whether keys have only been added since `earlier`.
 spec fn Vocabulary.extends(self, earlier: Vocabulary) -> Bool {
-  identical(@query, earlier.query)
-    and identical(@filler, earlier.filler)
-    and earlier.terms.size <= @terms.size
-    and every id in 0..earlier.terms.size { @terms[id] == earlier.terms[id] }
+  earlier.keys.size <= @keys.size
+    and every id in 0..earlier.keys.size { @keys[id] == earlier.keys[id] }
 }
