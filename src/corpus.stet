@@ -132,6 +132,14 @@ pub spec fn Corpus.word_at(self, place: Place, offset: Int) -> Int {
   @results[place.owner][place.sentence][place.start + offset]
 }
 
+// Whether there's a number for each word of the results, and no more.
+pub spec fn Corpus.has_shape_of(self, results: [SearchResult]) -> Bool {
+  @results.size == results.size and every i, item in results {
+    @results[i].size == item.sentences.size
+      and every j, sentence in item.sentences { @results[i][j].size == sentence.size }
+  }
+}
+
 // Whether each word of the results has been replaced by the one term with that word's key.
 pub spec fn Corpus.stands_for(self, results: [SearchResult]) -> Bool {
   keys = @terms.map(term => term.key)
@@ -147,7 +155,9 @@ spec fn sentences_match(numbered: [List<TermId>], sentences: [List<Text>], keys:
 
 spec fn words_match(ids: [TermId], words: [Text], keys: [Text]) -> Bool {
   ids.size == words.size and every i in 0..words.size {
-    ids[i] < keys.size and keys[ids[i]] == unicode.name_key(words[i])
+    ids[i] < keys.size
+      and unicode.name_key(words[i]) returns _
+      and keys[ids[i]] == unicode.name_key(words[i])
   }
 }
 

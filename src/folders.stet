@@ -40,16 +40,22 @@ pub fn from_cluster(
   corpus: Corpus,
   results: [SearchResult],
 ) -> Folder {
-  proved require corpus.stands_for(results) and every phrase in phrases { phrase.is_sound(corpus) }
+  // Requiring `stands_for` here would stop an importer from proving `must not panic`, since it
+  // calls `unicode.name_key`. So the claims that need it have it as a condition.
+  proved require corpus.has_shape_of(results)
+    and every phrase in phrases { phrase.is_sound(corpus) }
   proved require cluster.is_sound(phrases)
   claim result.score >= 0
   claim result.phrases.size > 0 and result.members == cluster.members.items()
-  claim members_fit(result, results)
-    and leaves_none_out(result, results)
-    and is_ascending(result.members)
+  claim is_ascending(result.members)
   claim any phrase in phrases { phrase.owners.size <= result.members.size }
 
-  claim every name in result.phrases { is_quoted(name, results) and has_content(name, corpus) }
+  claim if corpus.stands_for(results) { members_fit(result, results) }
+  claim if corpus.stands_for(results) { leaves_none_out(result, results) }
+  claim if corpus.stands_for(results) {
+    every name in result.phrases { is_quoted(name, results) and has_content(name, corpus) }
+  }
+
   claim every name in result.phrases {
     any phrase in phrases { name.size == phrase.words.size }
   }
@@ -72,14 +78,18 @@ pub fn from_cluster(
     }
 
     invariant names.size > 0 or (done == 0 and used_words.is_empty())
+    invariant if corpus.stands_for(results) {
+      every name in names { is_quoted(name, results) and has_content(name, corpus) }
+    }
+
     invariant every member: Int {
-      if members.has(member) {
+      if corpus.stands_for(results) and members.has(member) {
         0 <= member < results.size and contains_any(results[member], names)
       }
     }
 
     invariant every position, item in results {
-      if contains_any(item, names) { members.has(position) }
+      if corpus.stands_for(results) and contains_any(item, names) { members.has(position) }
     }
 
     phrase = phrases[rank]
@@ -91,7 +101,10 @@ pub fn from_cluster(
     if new_members == 0 and content.any(word => used_words.has(word)) { continue }
 
     name = usual_spelling(phrase, results)
-    proof spelling_names_phrase(name, phrase, corpus, results)
+    proof {
+      if corpus.stands_for(results) { spelling_names_phrase(name, phrase, corpus, results) }
+    }
+
     names.push(name)
     spec scored = scored + phrase.owners.filter(owner => not members.has(owner))
     proof pigeonhole_in_range(scored, member => member, 0, results.size)
