@@ -140,3 +140,11 @@ test "a long phrase is found though the tree branches at each of its words" {
   expect folders.filter(folder => folder.members == [11, 12]).map(folder => folder.phrases[0])
     == [title]
 }
+
+test "one more result decides the label, even among thousands" {
+  texts = List.filled(2000, "heron. marsh") + List.filled(400, "heron") + List.filled(401, "marsh")
+  found = grouped(texts).folders
+  expect found.size == 1
+  expect found[0].phrases == [words("marsh"), words("heron")]
+  expect found[0].score == 2 * texts.size
+}
