@@ -153,6 +153,7 @@ spec fn sentences_match(numbered: [List<TermId>], sentences: [List<Text>], keys:
     and every i in 0..sentences.size { words_match(numbered[i], sentences[i], keys) }
 }
 
+// This says that `name_key` returns so that a claim can have `stands_for` as its condition.
 spec fn words_match(ids: [TermId], words: [Text], keys: [Text]) -> Bool {
   ids.size == words.size and every i in 0..words.size {
     ids[i] < keys.size

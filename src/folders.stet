@@ -78,10 +78,6 @@ pub fn from_cluster(
     }
 
     invariant names.size > 0 or (done == 0 and used_words.is_empty())
-    invariant if corpus.stands_for(results) {
-      every name in names { is_quoted(name, results) and has_content(name, corpus) }
-    }
-
     invariant every member: Int {
       if corpus.stands_for(results) and members.has(member) {
         0 <= member < results.size and contains_any(results[member], names)

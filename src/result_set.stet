@@ -53,6 +53,7 @@ pub fn ResultSet.count_shared(self, other: ResultSet) -> Size {
     total += (@words[i] & other.words[i]).count_ones()
   }
 
+  // That's the same number whichever set's items are counted.
   proof shared_items(self, other)
   proof shared_items(other, self)
   total
