@@ -35,15 +35,15 @@ Split the query and the filler with the tokenizer that you use for the results. 
 
 To change a setting, pass a fourth argument such as `phrasefolders.Options { max_folders: 5 }`.
 
-| Option | Default | Meaning |
-|-|-|-|
-| `max_folders` | 10 | The most labeled folders to return |
-| `max_words` | 5 | The most words in a phrase. A longer one is cut |
-| `min_results` | 2 | How many results have to share a phrase |
-| `overlap_percent` | 50 | Two folders merge if the results that they share are more than this much of each |
-| `max_candidates` | 500 | How many of the best phrases are considered. Those in exactly the same results count as one |
+| Option | Default | Range | Meaning |
+|-|-|-|-|
+| `max_folders` | 10 | 0 or more | The most labeled folders to return |
+| `max_words` | 5 | 1 or more | The most words in a phrase. A longer one is cut |
+| `min_results` | 2 | 2 or more | How many results have to share a phrase |
+| `overlap_percent` | 50 | 0 to 99 | Two folders merge if the results that they share are more than this much of each |
+| `max_candidates` | 500 | 0 or more | How many of the best phrases are considered. Those in exactly the same results count as one |
 
-50,000 results of 31 words each take about 0.8 seconds. Time and memory grow with the number of words times `max_words`, and merging takes time with the square of `max_candidates`.
+50,000 results of 31 words each take about 0.8 seconds and 220 MB, or 1.3 seconds and 570 MB if they have few different words. Time and memory grow with the number of words times `max_words`, and merging takes time with the number of results times the square of `max_candidates`.
 
 ## The demo
 demo/main.stet has a small tokenizer and 18 results for "crane". It can also group the lines of a file.
@@ -56,7 +56,7 @@ demo/main.stet has a small tokenizer and 18 results for "crane". It can also gro
 `group` always returns, for any tokens and options. It doesn't panic or loop forever, unless memory runs out. In what it returns:
 - A labeled folder has exactly the results that contain one of its phrases, within one sentence, in any case. It has at least `min_results` of them.
 - Every folder has a phrase. Each phrase has at most `max_words` words, and one of those isn't filler, punctuation or a query word, in any case.
-- No phrase crosses a sentence boundary: each is copied letter for letter from one sentence of a result.
+- No phrase crosses a sentence boundary: each is copied letter for letter from one of the sentences that you passed.
 - `label()` is the whole of a folder's first phrase, with a space between its words.
 - Every result is in a labeled folder or among the leftovers, and never in both. Members and leftovers are in the order of the input, with none repeated.
 - No two folders have mostly the same results. That is, those that they share are never more than `overlap_percent` of each.
@@ -74,5 +74,9 @@ One poor folder would satisfy those claims, so that the right ones are found is 
 
 tests/model.tests compares all of this with a plain version that has no tree, on generated searches of up to 299 results. Examples cover the defaults in the table above, and deep and wide trees. test/large.stet checks the answers for 50,000 results. It prints its times, but nothing checks speed or memory.
 
+test/importer.sh runs the example above in a new project, and checks that a program which says `must not panic` can use the package. The demo's tokenizer is only tested.
+
 ## What's checked at run time
 `label()` panics on a folder with no phrases. `group` never returns one, so that only concerns a folder that you build or edit yourself.
+
+Building `Options` with a number outside its range panics, so check one that comes from outside, as in `phrasefolders.ResultCount.of(n)`.

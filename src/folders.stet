@@ -92,8 +92,8 @@ pub fn from_cluster(
     new_members = phrase.owners.count(owner => not members.has(owner))
     content = phrase.words.filter(word => corpus.role(word) == :content)
 
-    // After "sandhill crane migration", the phrase "migration" is only worth listing if some member
-    // is there because of it.
+    // After "sandhill crane migration", the phrase "migration" is only worth listing if it adds a
+    // member.
     if new_members == 0 and content.any(word => used_words.has(word)) { continue }
 
     name = usual_spelling(phrase, results)
