@@ -43,6 +43,8 @@ To change a setting, pass a fourth argument such as `phrasefolders.Options { max
 | `overlap_percent` | 50 | 0 to 99 | Two folders merge if the results that they share are more than this much of each |
 | `max_candidates` | 500 | 0 or more | How many of the best phrases are considered. Those in exactly the same results count as one |
 
+`max_candidates` applies before merging, so many long near copies of one page can use it up: each of their phrases is in slightly different results, and counts separately. Other topics then end up among the leftovers, even with folders to spare. If that happens, raise `max_candidates`, which makes merging slower, or drop the near copies or shorten them before you pass them.
+
 50,000 results of 31 words each take about 0.8 seconds and 220 MB, or 1.3 seconds and 570 MB if they have few different words. Time and memory grow with the number of words times `max_words`, and merging takes time with the number of results times the square of `max_candidates`.
 
 ## The demo

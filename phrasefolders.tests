@@ -1,3 +1,5 @@
+import random
+
 import ./src/samples { results_of, words }
 
 const cranes = [
@@ -82,6 +84,17 @@ test "a page and its copy don't outrank a topic" {
   page = "one two three four five six seven eight nine ten eleven twelve"
   expect outline(grouped([page, page] + List.filled(7, "heron"), Options { max_candidates: 2 }))
     == ["heron [2, 3, 4, 5, 6, 7, 8]", "one two three four five [0, 1]", "[]"]
+}
+
+test "long near copies can use up the candidates, and a higher limit finds the other topic" {
+  var rng = random.new(1)
+  copies = List.filled_by(20, number => SearchResult {
+    sentences: [List.filled_by(300, at => if rng.below(10) == 0 { "c{number}" } else { "w{at}" })],
+  })
+
+  results = copies + results_of(List.filled(10, "heron"))
+  expect group(results, [], []).leftovers.size == 10
+  expect group(results, [], [], Options { max_candidates: 2000 }).leftovers == []
 }
 
 test "a long label is shown whole, though only its last word says anything" {
