@@ -31,7 +31,7 @@ Other: [3]
 
 A folder has `phrases` (best first), `members` (positions in `results`) and a `score`. `label()` is its best phrase. A member may be there for one of the other phrases, so show a few of them if you have room.
 
-Split the query and the filler with the tokenizer that you use for the results. Tokens are compared whole, so neither "crane?" nor "paper crane" matches "crane". Words are compared without regard to case, but aren't stemmed, so put "cranes" in the query too. If a word such as your site's name is in nearly every result, add it to the filler.
+Split the query and the filler with the tokenizer that you use for the results. Tokens are compared whole, so neither "crane?" nor "paper crane" matches "crane". Words are compared without regard to case. If a word such as your site's name is in nearly every result, add it to the filler.
 
 To change a setting, pass a fourth argument such as `phrasefolders.Options { max_folders: 5 }`.
 
@@ -46,6 +46,17 @@ To change a setting, pass a fourth argument such as `phrasefolders.Options { max
 `max_candidates` applies before merging, so many long near copies of one page can use it up: each of their phrases is in slightly different results, and counts separately. Other topics then end up among the leftovers, even with folders to spare. If that happens, raise `max_candidates`, which makes merging slower, or drop the near copies or shorten them before you pass them.
 
 50,000 results of 31 words each take about 0.8 seconds and 220 MB, or 1.3 seconds and 570 MB if they have few different words. Time and memory grow with the number of words times `max_words`, and merging takes time with the number of results times the square of `max_candidates`.
+
+## Word families
+The package knows no language, so "mouse" and "mice" are different words unless you pass them as a family:
+
+    families: List<List<Text>> = [["crane", "cranes"], ["mouse", "mice"]]
+    grouping = phrasefolders.group(results, query, filler, families: families)
+
+- The words of a family count as one word wherever words are compared, and case is ignored.
+- A phrase is shown as the results most often write the whole of it, so a label is never a stem.
+- If any word of a family is filler, all are. Otherwise, if any is a query word, all are.
+- A word that's listed in several families belongs to the first alone. Punctuation in a family is ignored.
 
 ## The demo
 demo/main.stet has a small tokenizer and 18 results for "crane". It can also group the lines of a file.

@@ -55,26 +55,30 @@ pub data Grouping {
 // Sorts the results of a search into folders. `query` has the words that were searched for, and
 // `filler` has words such as "the" and "of". Split both into words just as the results were. Words
 // are compared without regard to case.
+//
+// Each of `families` lists the forms of a word, such as "mouse" and "mice", which then count as one
+// word. A word that's in several families belongs to the first, and punctuation belongs to none.
 pub fn group(
   results: [SearchResult],
   query: [Text],
   filler: [Text],
   options: Options = Options {},
+  families: [List<Text>] = [],
 ) -> Grouping {
   claim never panics
   claim terminates
 
   // Every result in a labeled folder contains at least one of that folder's phrases.
-  claim every folder in result.folders { members_fit(folder, results) }
+  claim every folder in result.folders { members_fit(folder, results, families) }
 
   // And every result that contains one is in that folder.
-  claim every folder in result.folders { leaves_none_out(folder, results) }
+  claim every folder in result.folders { leaves_none_out(folder, results, families) }
 
-  // No label consists only of filler, punctuation or query words, and none crosses a sentence
-  // boundary.
+  // No label consists only of filler, punctuation or query words, in any of their forms, and none
+  // crosses a sentence boundary.
   claim every folder in result.folders {
     every phrase in folder.phrases {
-      says_something(phrase, query, filler) and is_quoted(phrase, results)
+      says_something(phrase, query, filler, families) and is_quoted(phrase, results)
     }
   }
 
@@ -100,13 +104,13 @@ pub fn group(
 
   // Returning no folders would keep all of those rules, so this says when it may.
   claim if result.folders.is_empty() and options.max_folders > 0 and options.max_candidates > 0 {
-    share_no_word(results, options.min_results, query, filler)
+    share_no_word(results, options.min_results, query, filler, families)
   }
 
   claim result.folders.size <= options.max_folders
   claim is_ranked(result.folders)
 
-  text = corpus.Corpus.new(results, query, filler)
+  text = corpus.Corpus.new(results, query, filler, families)
   limits = suffix_tree.Limits { max_words: options.max_words, min_results: options.min_results }
   shared = phrases.ranked(text, suffix_tree.build(text, limits))
   proof shared_words.no_word_is_shared(text, results, options.min_results, query, filler)

@@ -3,7 +3,8 @@
 
 import unicode
 
-import ./rules { is_content, is_key_of, is_only_punctuation }
+import ./word_keys { FamilyIndex, WordKey, is_punctuation }
+import ./rules { is_content, is_key_of, key_of }
 
 // One search result. Its title and each sentence of its summary is a list of words.
 pub data SearchResult { sentences: List<List<Text>> }
@@ -14,36 +15,48 @@ pub type Role = filler | query | content
 // A position in `Corpus.terms`.
 pub type TermId = Size
 
-// What all the spellings of a word have in common.
-pub data Term { key: Text, role: Role }
+// What all the forms and spellings of a word have in common.
+pub data Term { key: WordKey, role: Role }
 
 // Where a word is: in which result, in which of its sentences, and how far along.
 pub data Place { owner: Size, sentence: Size, start: Size }
 
 // `results` has the same shape as the search results that it was made from.
-pub type Corpus { pub readonly results: List<List<List<TermId>>>, pub readonly terms: List<Term> }
+pub type Corpus {
+  pub readonly results: List<List<List<TermId>>>,
+  pub readonly terms: List<Term>,
+  pub readonly families: ProofOnly<List<List<Text>>>,
+}
   claim every sentences in @results {
     every words in sentences {
       every id in words { id < @terms.size }
     }
   }
 
-type Vocabulary { keys: List<Text> = [], ids: Map<Text, TermId> = Map() }
+type Vocabulary { keys: List<WordKey> = [], ids: Map<WordKey, TermId> = Map() }
 
-pub fn Corpus.new(results: [SearchResult], query: [Text], filler: [Text]) -> Corpus {
-  claim result.stands_for(results)
+pub fn Corpus.new(
+  results: [SearchResult],
+  query: [Text],
+  filler: [Text],
+  families: [List<Text>] = [],
+) -> Corpus {
+  claim result.families == families and result.stands_for(results)
   claim every term in result.terms {
-    (term.role == :content) == is_content(term.key, query, filler)
+    (term.role == :content) == is_content(term.key, query, filler, families)
   }
 
+  index = FamilyIndex.new(families)
   var vocabulary = Vocabulary {}
   var numbered = List<List<List<TermId>>>()
-  for item in results { numbered.push(vocabulary.number_sentences(item.sentences)) }
+  for item in results {
+    numbered.push(vocabulary.number_sentences(item.sentences, index))
+  }
 
-  query_keys = keys_of(query)
-  filler_keys = keys_of(filler)
+  query_keys = keys_of(query, index)
+  filler_keys = keys_of(filler, index)
   terms = vocabulary.keys.map(key => Term { key, role: role_of(key, query_keys, filler_keys) })
-  Corpus { results: numbered, terms }
+  Corpus { results: numbered, terms, families: proof_only(families) }
 }
 
 // Returns the words from a place to the end of its sentence.
@@ -59,38 +72,44 @@ pub fn Corpus.role(self, id: TermId) -> Role {
   @terms[id].role
 }
 
-fn keys_of(words: [Text]) -> Set<Text> {
-  claim every key: Text { result.has(key) == is_key_of(key, words) }
+fn keys_of(words: [Text], index: FamilyIndex) -> Set<WordKey> {
+  claim every key: WordKey { result.has(key) == is_key_of(key, words, index.families) }
 
-  Set.of(words.map(word => unicode.name_key(word)))
+  Set.of(words.map(word => index.key(word)))
 }
 
-fn Vocabulary.number_sentences(edit self, sentences: [List<Text>]) -> List<List<TermId>> {
+fn Vocabulary.number_sentences(
+  edit self,
+  sentences: [List<Text>],
+  index: FamilyIndex,
+) -> List<List<TermId>> {
   proved require @is_sound()
-  claim @is_sound() and @extends(old self) and sentences_match(result, sentences, @keys)
+  claim @is_sound()
+    and @extends(old self)
+    and sentences_match(result, sentences, @keys, index.families)
 
   var numbered = List<List<TermId>>()
-  for sentence in sentences { numbered.push(@number_words(sentence)) }
+  for sentence in sentences { numbered.push(@number_words(sentence, index)) }
 
   numbered
 }
 
-fn Vocabulary.number_words(edit self, words: [Text]) -> List<TermId> {
+fn Vocabulary.number_words(edit self, words: [Text], index: FamilyIndex) -> List<TermId> {
   proved require @is_sound()
-  claim @is_sound() and @extends(old self) and words_match(result, words, @keys)
+  claim @is_sound() and @extends(old self) and words_match(result, words, @keys, index.families)
 
   var numbered = List<TermId>()
-  for word in words { numbered.push(@number(word)) }
+  for word in words { numbered.push(@number(word, index)) }
 
   numbered
 }
 
-fn Vocabulary.number(edit self, word: Str) -> TermId {
+fn Vocabulary.number(edit self, word: Str, index: FamilyIndex) -> TermId {
   proved require @is_sound()
   claim @is_sound() and @extends(old self)
-  claim result < @keys.size and @keys[result] == unicode.name_key(word)
+  claim result < @keys.size and @keys[result] == key_of(word, index.families)
 
-  key = unicode.name_key(word)
+  key = index.key(word)
   if @ids.get(key) is some(known) { return known }
 
   id = @keys.size
@@ -101,22 +120,9 @@ fn Vocabulary.number(edit self, word: Str) -> TermId {
 
 // Filler is tested first, so that the query "how to fold a crane" doesn't lead to labels that begin
 // with "a".
-fn role_of(key: Str, query: Set<Text>, filler: Set<Text>) -> Role {
-  if filler.has(key) or is_punctuation(key) { return :filler }
+fn role_of(key: WordKey, query: Set<WordKey>, filler: Set<WordKey>) -> Role {
+  if filler.has(key) or (key is :word(name) and is_punctuation(name)) { return :filler }
   if query.has(key) { :query } else { :content }
-}
-
-// Many tokenizers keep commas and dashes as tokens, and nobody wants a folder named ",".
-fn is_punctuation(token: Str) -> Bool {
-  claim result == is_only_punctuation(token)
-
-  not token.chars.any(c => is_letter_or_numeral(unicode.category(c)))
-}
-
-// Numerals include Ⅶ, 〇 and ½, which aren't digits.
-fn is_letter_or_numeral(category: unicode.Category) -> Bool {
-  category is :uppercase_letter | :lowercase_letter | :titlecase_letter | :modifier_letter
-    | :other_letter | :decimal_number | :letter_number | :other_number
 }
 
 // Whether the sentence at a place has at least this many words from there on.
@@ -145,20 +151,27 @@ pub spec fn Corpus.stands_for(self, results: [SearchResult]) -> Bool {
   keys = @terms.map(term => term.key)
   @results.size == results.size
     and @terms.all_distinct(term => term.key)
-    and every i in 0..results.size { sentences_match(@results[i], results[i].sentences, keys) }
+    and every i in 0..results.size {
+      sentences_match(@results[i], results[i].sentences, keys, @families)
+    }
 }
 
-spec fn sentences_match(numbered: [List<TermId>], sentences: [List<Text>], keys: [Text]) -> Bool {
+spec fn sentences_match(
+  numbered: [List<TermId>],
+  sentences: [List<Text>],
+  keys: [WordKey],
+  families: [List<Text>],
+) -> Bool {
   numbered.size == sentences.size
-    and every i in 0..sentences.size { words_match(numbered[i], sentences[i], keys) }
+    and every i in 0..sentences.size { words_match(numbered[i], sentences[i], keys, families) }
 }
 
 // This says that `name_key` returns so that a claim can have `stands_for` as its condition.
-spec fn words_match(ids: [TermId], words: [Text], keys: [Text]) -> Bool {
+spec fn words_match(ids: [TermId], words: [Text], keys: [WordKey], families: [List<Text>]) -> Bool {
   ids.size == words.size and every i in 0..words.size {
     ids[i] < keys.size
       and unicode.name_key(words[i]) returns _
-      and keys[ids[i]] == unicode.name_key(words[i])
+      and keys[ids[i]] == key_of(words[i], families)
   }
 }
 

@@ -1,13 +1,12 @@
 // Turns a cluster into a folder that a person can read.
 
 import bitset { BitSet }
-import unicode
 
 import ./clusters { Cluster }
 import ./corpus { Corpus, Place, SearchResult, TermId }
 import ./phrases { Phrase, max_weight }
 import ./rules {
-  contains, contains_any, is_ascending, is_quoted, leaves_none_out, matches_at, members_fit,
+  contains, contains_any, is_ascending, is_quoted, key_of, leaves_none_out, matches_at, members_fit,
 }
 
 pub data Folder {
@@ -50,8 +49,8 @@ pub fn from_cluster(
   claim is_ascending(result.members)
   claim any phrase in phrases { phrase.owners.size <= result.members.size }
 
-  claim if corpus.stands_for(results) { members_fit(result, results) }
-  claim if corpus.stands_for(results) { leaves_none_out(result, results) }
+  claim if corpus.stands_for(results) { members_fit(result, results, corpus.families) }
+  claim if corpus.stands_for(results) { leaves_none_out(result, results, corpus.families) }
   claim if corpus.stands_for(results) {
     every name in result.phrases { is_quoted(name, results) and has_content(name, corpus) }
   }
@@ -80,12 +79,14 @@ pub fn from_cluster(
     invariant names.size > 0 or (done == 0 and used_words.is_empty())
     invariant every member: Int {
       if corpus.stands_for(results) and members.has(member) {
-        0 <= member < results.size and contains_any(results[member], names)
+        0 <= member < results.size and contains_any(results[member], names, corpus.families)
       }
     }
 
     invariant every position, item in results {
-      if corpus.stands_for(results) and contains_any(item, names) { members.has(position) }
+      if corpus.stands_for(results) and contains_any(item, names, corpus.families) {
+        members.has(position)
+      }
     }
 
     phrase = phrases[rank]
@@ -143,7 +144,9 @@ fn spelling_at(results: [SearchResult], place: Place, size: Size) -> [Text] {
 // Whether one of these words is a spelling of a content word.
 pub spec fn has_content(name: [Text], corpus: Corpus) -> Bool {
   any word in name {
-    any term in corpus.terms { term.role == :content and term.key == unicode.name_key(word) }
+    any term in corpus.terms {
+      term.role == :content and term.key == key_of(word, corpus.families)
+    }
   }
 }
 
@@ -169,9 +172,12 @@ proof fn spelling_names_phrase(
   require corpus.stands_for(results) and phrase.is_sound(corpus)
   require any place in phrase.places { is_written_at(results, place, phrase.words.size, name) }
   claim is_quoted(name, results) and has_content(name, corpus)
-  claim every owner in phrase.owners { owner < results.size and contains(results[owner], name) }
+  claim every owner in phrase.owners {
+    owner < results.size and contains(results[owner], name, corpus.families)
+  }
+
   claim every position, item in results {
-    if contains(item, name) { phrase.owners.has(position) }
+    if contains(item, name, corpus.families) { phrase.owners.has(position) }
   }
 
   source = phrase.places.first_where(
@@ -179,17 +185,17 @@ proof fn spelling_names_phrase(
   ) else return
 
   prove every place in phrase.places {
-    place.owner < results.size and contains(results[place.owner], name)
+    place.owner < results.size and contains(results[place.owner], name, corpus.families)
   } by {
     same_terms_match(name, phrase.words, source, place, corpus, results)
   }
 
   prove every position, item in results {
-    if contains(item, name) { phrase.owners.has(position) }
+    if contains(item, name, corpus.families) { phrase.owners.has(position) }
   } by {
     prove every sentence, words in item.sentences {
       every start in 0..words.size {
-        if matches_at(words, start, name) { phrase.owners.has(position) }
+        if matches_at(words, start, name, corpus.families) { phrase.owners.has(position) }
       }
     } by {
       match_has_same_terms(
@@ -216,7 +222,12 @@ proof fn match_has_same_terms(
   require corpus.stands_for(results), is_written_at(results, source, words.size, name)
   require phrases.is_at(corpus, words, source)
   require place.owner < results.size, place.sentence < results[place.owner].sentences.size
-  require matches_at(results[place.owner].sentences[place.sentence], place.start, name)
+  require matches_at(
+    results[place.owner].sentences[place.sentence],
+    place.start,
+    name,
+    corpus.families,
+  )
   claim phrases.is_at(corpus, words, place)
 }
 
@@ -232,16 +243,22 @@ proof fn same_terms_match(
     words.size > 0,
     is_written_at(results, source, words.size, name)
   require phrases.is_at(corpus, words, source), phrases.is_at(corpus, words, place)
-  claim place.owner < results.size and contains(results[place.owner], name)
+  claim place.owner < results.size and contains(results[place.owner], name, corpus.families)
 
-  match_is_contained(results[place.owner], place.sentence, place.start, name)
+  match_is_contained(results[place.owner], place.sentence, place.start, name, corpus.families)
 }
 
-proof fn match_is_contained(item: SearchResult, sentence: Size, start: Size, name: [Text]) {
+proof fn match_is_contained(
+  item: SearchResult,
+  sentence: Size,
+  start: Size,
+  name: [Text],
+  families: [List<Text>],
+) {
   require sentence < item.sentences.size, name.size > 0
 
   // All text is this short, but a program that imports the package has to be told so here.
   require every word in name { word.size <= Size.max_items() }
-  require matches_at(item.sentences[sentence], start, name)
-  claim contains(item, name)
+  require matches_at(item.sentences[sentence], start, name, families)
+  claim contains(item, name, families)
 }

@@ -1,11 +1,11 @@
-import ./samples { corpus_of }
+import ./samples { corpus_of, spelled }
 
 // Lists the phrases in order, each with its score.
 fn scored(texts: [Str]) -> List<Text> {
   corpus = corpus_of(texts)
   nodes = suffix_tree.build(corpus, suffix_tree.Limits { max_words: 5, min_results: 2 })
   ranked(corpus, nodes).map(phrase => {
-    "{phrase.words.map(id => corpus.terms[id].key).join(" ")}: {phrase.score()}"
+    "{spelled(corpus, phrase.words).join(" ")}: {phrase.score()}"
   })
 }
 

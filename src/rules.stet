@@ -4,6 +4,7 @@ import unicode
 
 import ./corpus { SearchResult }
 import ./folders { Folder }
+import ./word_keys { WordKey }
 
 pub spec fn lists(positions: [Size], position: Int) -> Bool {
   any listed in positions { listed == position }
@@ -39,35 +40,48 @@ pub spec fn are_distinct(folders: [Folder], percent: Int) -> Bool {
 }
 
 // Whether each member is one of the results, and contains one of the phrases.
-pub spec fn members_fit(folder: Folder, results: [SearchResult]) -> Bool {
+pub spec fn members_fit(folder: Folder, results: [SearchResult], families: [List<Text>]) -> Bool {
   every member in folder.members {
-    member < results.size and contains_any(results[member], folder.phrases)
+    member < results.size and contains_any(results[member], folder.phrases, families)
   }
 }
 
 // Whether each result that contains one of the phrases is a member.
-pub spec fn leaves_none_out(folder: Folder, results: [SearchResult]) -> Bool {
+pub spec fn leaves_none_out(
+  folder: Folder,
+  results: [SearchResult],
+  families: [List<Text>],
+) -> Bool {
   every position, item in results {
-    if contains_any(item, folder.phrases) { lists(folder.members, position) }
+    if contains_any(item, folder.phrases, families) { lists(folder.members, position) }
   }
 }
 
-pub spec fn contains_any(item: SearchResult, phrases: [List<Text>]) -> Bool {
-  any phrase in phrases { contains(item, phrase) }
+pub spec fn contains_any(
+  item: SearchResult,
+  phrases: [List<Text>],
+  families: [List<Text>],
+) -> Bool {
+  any phrase in phrases { contains(item, phrase, families) }
 }
 
-// Whether the phrase's words come one after another within one sentence, in any case.
-pub spec fn contains(item: SearchResult, phrase: [Text]) -> Bool {
+// Whether the phrase's words come one after another within one sentence, in any form.
+pub spec fn contains(item: SearchResult, phrase: [Text], families: [List<Text>]) -> Bool {
   opaque
 
   any sentence in item.sentences {
-    any start in 0..sentence.size { matches_at(sentence, start, phrase) }
+    any start in 0..sentence.size { matches_at(sentence, start, phrase, families) }
   }
 }
 
-pub spec fn matches_at(sentence: [Text], start: Int, phrase: [Text]) -> Bool {
+pub spec fn matches_at(
+  sentence: [Text],
+  start: Int,
+  phrase: [Text],
+  families: [List<Text>],
+) -> Bool {
   0 <= start <= sentence.size - phrase.size and every i in 0..phrase.size {
-    unicode.name_key(sentence[start + i]) == unicode.name_key(phrase[i])
+    key_of(sentence[start + i], families) == key_of(phrase[i], families)
   }
 }
 
@@ -82,13 +96,25 @@ pub spec fn is_quoted(phrase: [Text], results: [SearchResult]) -> Bool {
   }
 }
 
-// Whether the phrase has a word that isn't punctuation and is in neither list, in any case.
-pub spec fn says_something(phrase: [Text], query: [Text], filler: [Text]) -> Bool {
-  any word in phrase { is_content(unicode.name_key(word), query, filler) }
+// Whether the phrase has a word that isn't punctuation and is in neither list, in any form.
+pub spec fn says_something(
+  phrase: [Text],
+  query: [Text],
+  filler: [Text],
+  families: [List<Text>],
+) -> Bool {
+  any word in phrase { is_content(key_of(word, families), query, filler, families) }
 }
 
-pub spec fn is_content(key: Str, query: [Text], filler: [Text]) -> Bool {
-  not is_only_punctuation(key) and not is_key_of(key, query) and not is_key_of(key, filler)
+pub spec fn is_content(
+  key: WordKey,
+  query: [Text],
+  filler: [Text],
+  families: [List<Text>],
+) -> Bool {
+  not (key is :word(name) and is_only_punctuation(name))
+    and not is_key_of(key, query, families)
+    and not is_key_of(key, filler, families)
 }
 
 // This lists what may be passed over without being listed as filler, where the code lists what
@@ -103,24 +129,44 @@ pub spec fn is_only_punctuation(word: Str) -> Bool {
   }
 }
 
-// `group` works out each of these keys, so they do return. Saying so here lets a proof use this for
-// every key at once.
-pub spec fn is_key_of(key: Str, words: [Text]) -> Bool {
-  any word in words {
-    unicode.name_key(word) returns _ and unicode.name_key(word) == key
+// Two words are forms of the same word if they have the same key.
+pub spec fn key_of(word: Str, families: [List<Text>]) -> WordKey {
+  name = unicode.name_key(word)
+  if family_of(name, families) is some(position) { :family(position) } else { :word(name) }
+}
+
+// The first family that lists a word, which is given in lower case. Punctuation has no family.
+pub spec fn family_of(name: Str, families: [List<Text>]) -> Int? {
+  if is_only_punctuation(name) { return none }
+
+  families.find_where(family => is_listed(name, family))
+}
+
+pub spec fn is_listed(name: Str, family: [Text]) -> Bool {
+  any word in family {
+    unicode.name_key(word) returns _ and unicode.name_key(word) == name
   }
 }
 
-// Whether no word that could be a label is in as many as `count` results, in any case.
+// `group` works out each of these keys, so they do return. Saying so here lets a proof use this for
+// every key at once.
+pub spec fn is_key_of(key: WordKey, words: [Text], families: [List<Text>]) -> Bool {
+  any word in words {
+    unicode.name_key(word) returns _ and key_of(word, families) == key
+  }
+}
+
+// Whether no word that could be a label is in as many as `count` results, in any form.
 pub spec fn share_no_word(
   results: [SearchResult],
   count: Int,
   query: [Text],
   filler: [Text],
+  families: [List<Text>],
 ) -> Bool {
-  every key: Text {
+  every key: WordKey {
     every positions: List<Size> {
-      if is_content(key, query, filler) and all_have(results, positions, key) {
+      if is_content(key, query, filler, families) and all_have(results, positions, key, families) {
         positions.size < count
       }
     }
@@ -128,9 +174,14 @@ pub spec fn share_no_word(
 }
 
 // Whether these are different results, and each has a word with this key.
-pub spec fn all_have(results: [SearchResult], positions: [Size], key: Str) -> Bool {
+pub spec fn all_have(
+  results: [SearchResult],
+  positions: [Size],
+  key: WordKey,
+  families: [List<Text>],
+) -> Bool {
   is_ascending(positions) and every position in positions {
     position < results.size
-      and any sentence in results[position].sentences { is_key_of(key, sentence) }
+      and any sentence in results[position].sentences { is_key_of(key, sentence, families) }
   }
 }

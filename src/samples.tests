@@ -1,6 +1,6 @@
 // Short ways for tests to write their input.
 
-import ./corpus { Corpus, SearchResult }
+import ./corpus { Corpus, SearchResult, TermId }
 import ./result_set { ResultSet }
 
 pub fn words(text: Str) -> List<Text> { text.words().map(word => Text(word)) }
@@ -10,9 +10,20 @@ pub fn results_of(texts: [Str]) -> List<SearchResult> {
   texts.map(text => SearchResult { sentences: text.split('.').map(sentence => words(sentence)) })
 }
 
+// Each text is one family.
+pub fn families_of(texts: [Str]) -> List<List<Text>> { texts.map(text => words(text)) }
+
 // The results of a search for "crane", with "the", "of" and "a" as filler.
 pub fn corpus_of(texts: [Str]) -> Corpus {
   Corpus.new(results_of(texts), words("crane"), words("the of a"))
+}
+
+// The words, in lower case, that these numbers stand for.
+pub fn spelled(corpus: Corpus, ids: [TermId]) -> List<Text> {
+  ids.map(id => {
+    :word(name) = corpus.terms[id].key else panic("this corpus should have no families")
+    name
+  })
 }
 
 // The positions below 300 that are in a set.

@@ -1,11 +1,10 @@
 // Lemmas that carry "enough results share a word" from the results' text over to the numbered words
 // that the tree is built from. They're never compiled.
 
-import unicode
-
 import ./corpus { Corpus, Place, SearchResult }
-import ./rules { all_have, is_content, is_key_of }
+import ./rules { all_have, is_content, is_key_of, key_of }
 import ./suffix_tree
+import ./word_keys { WordKey }
 
 // Whether no content word is in as many as `count` results.
 pub spec fn none_is_shared(text: Corpus, count: Int) -> Bool {
@@ -23,14 +22,14 @@ pub proof fn no_word_is_shared(
 ) {
   require text.stands_for(results), count > 0
   require every term in text.terms {
-    (term.role == :content) == is_content(term.key, query, filler)
+    (term.role == :content) == is_content(term.key, query, filler, text.families)
   }
 
-  claim every key: Text {
+  claim every key: WordKey {
     every positions: List<Size> {
       if none_is_shared(text, count)
-          and is_content(key, query, filler)
-          and all_have(results, positions, key) {
+          and is_content(key, query, filler, text.families)
+          and all_have(results, positions, key, text.families) {
         positions.size < count
       }
     }
@@ -39,8 +38,10 @@ pub proof fn no_word_is_shared(
   }
 }
 
-proof fn key_has_term(text: Corpus, results: [SearchResult], positions: List<Size>, key: Text) {
-  require text.stands_for(results), positions.size > 0, all_have(results, positions, key)
+proof fn key_has_term(text: Corpus, results: [SearchResult], positions: List<Size>, key: WordKey) {
+  require text.stands_for(results),
+    positions.size > 0,
+    all_have(results, positions, key, text.families)
   claim any id in 0..text.terms.size {
     text.terms[id].key == key and every position in positions {
       any place: Place { place.owner == position and text.word_at(place, 0) == id }
@@ -58,9 +59,9 @@ proof fn key_has_term(text: Corpus, results: [SearchResult], positions: List<Siz
   }
 }
 
-proof fn key_has_place(text: Corpus, results: [SearchResult], owner: Size, key: Text) {
+proof fn key_has_place(text: Corpus, results: [SearchResult], owner: Size, key: WordKey) {
   require text.stands_for(results), owner < results.size
-  require any sentence in results[owner].sentences { is_key_of(key, sentence) }
+  require any sentence in results[owner].sentences { is_key_of(key, sentence, text.families) }
   claim any place: Place {
     place.owner == owner
       and text.has_room(place, 1)
@@ -71,7 +72,7 @@ proof fn key_has_place(text: Corpus, results: [SearchResult], owner: Size, key: 
     every start in 0..words.size {
       place = Place { owner, sentence, start }
       text.has_room(place, 1)
-        and text.terms[text.word_at(place, 0)].key == unicode.name_key(words[start])
+        and text.terms[text.word_at(place, 0)].key == key_of(words[start], text.families)
     }
   }
 }

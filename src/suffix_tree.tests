@@ -1,10 +1,10 @@
-import ./samples { corpus_of }
+import ./samples { corpus_of, spelled }
 
 // Describes each node as "words above its edge/words on its edge [results]".
 fn outline(texts: [Str], max_words: Size = 5, min_results: Size = 2) -> List<Text> {
   corpus = corpus_of(texts)
   build(corpus, Limits { max_words, min_results }).map(node => {
-    keys = corpus.suffix(node.places[0])[..node.depth].map(id => corpus.terms[id].key)
+    keys = spelled(corpus, corpus.suffix(node.places[0])[..node.depth])
     above = keys[..node.parent_depth].join(" ")
     "{above}/{keys[node.parent_depth..].join(" ")} {owners(node.places)}"
   })
