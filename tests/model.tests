@@ -13,17 +13,44 @@ const vocabulary: List<Text> = [
 const query: List<Text> = ["CRANE", "of"]
 const filler: List<Text> = ["The", "of"]
 
-// A phrase in lower case, and each way that it's written, in the order of the text.
+// A phrase by the heads of its words, and each way that it's written, in the order of the text.
 data Shared { words: List<Text>, spellings: List<List<Text>>, members: List<Size> }
 
 data Pile { ranks: List<Size>, members: List<Size> }
 
-fn lower(words: [Text]) -> List<Text> { words.map(word => word.lower_ascii()) }
-fn is_filler(word: Str) -> Bool { word is "the" | "of" | "," }
-fn is_content(word: Str) -> Bool { not is_filler(word) and word != "crane" }
+// `heads` has each word of a family, in lower case, and the one word that stands for that family.
+data Language { families: List<List<Text>>, heads: Map<Text, Text> }
 
-fn Shared.weight(self) -> Int {
-  min(6, 2 * @words.count(word => is_content(word)) + @words.count(word => word == "crane"))
+fn Language.new(families: [List<Text>]) -> Language {
+  var heads = Map<Text, Text>()
+  for family in families {
+    own = family.map(word => word.lower_ascii()).filter(word => word != "," and not heads.has(word))
+    for word in own { heads[word] = own[0] }
+  }
+
+  Language { families, heads }
+}
+
+fn Language.head(self, word: Str) -> Text {
+  lower = word.lower_ascii()
+  @heads.get(lower) else lower
+}
+
+fn Language.plain(self, words: [Text]) -> List<Text> { words.map(word => @head(word)) }
+
+fn Language.is_filler(self, head: Str) -> Bool {
+  head == "," or filler.any(word => @head(word) == head)
+}
+
+fn Language.is_query(self, head: Str) -> Bool {
+  not @is_filler(head) and query.any(word => @head(word) == head)
+}
+
+fn Language.is_content(self, head: Str) -> Bool { not @is_filler(head) and not @is_query(head) }
+
+fn Shared.weight(self, language: Language) -> Int {
+  content = @words.count(word => language.is_content(word))
+  min(6, 2 * content + @words.count(word => language.is_query(word)))
 }
 
 fn runs(item: SearchResult, max_words: Int) -> List<List<Text>> {
@@ -39,11 +66,11 @@ fn runs(item: SearchResult, max_words: Int) -> List<List<Text>> {
   found
 }
 
-fn shared_phrases(results: [SearchResult], options: Options) -> List<Shared> {
+fn shared_phrases(results: [SearchResult], options: Options, language: Language) -> List<Shared> {
   var seen = Map<List<Text>, Shared>()
   for index, item in results {
     for run in runs(item, options.max_words) {
-      words = lower(run)
+      words = language.plain(run)
       edit phrase = seen.get_or_insert(words, Shared { words, spellings: [], members: [] })
       phrase.spellings.push(run)
       phrase.members.push_unique(index)
@@ -52,9 +79,9 @@ fn shared_phrases(results: [SearchResult], options: Options) -> List<Shared> {
 
   fit = seen.values().filter(phrase => {
     phrase.members.size >= options.min_results
-      and phrase.words.any(word => is_content(word))
-      and not is_filler(phrase.words[0])
-      and not is_filler(phrase.words[phrase.words.size - 1])
+      and phrase.words.any(word => language.is_content(word))
+      and not language.is_filler(phrase.words[0])
+      and not language.is_filler(phrase.words[phrase.words.size - 1])
   })
 
   // A phrase that always goes on in the same way is left to the longer one.
@@ -64,7 +91,7 @@ fn shared_phrases(results: [SearchResult], options: Options) -> List<Shared> {
       and longer.spellings.size == phrase.spellings.size
   }))
 
-  whole.sorted_by(phrase => (-phrase.weight() * phrase.members.size, -phrase.words.size))
+  whole.sorted_by(phrase => (-phrase.weight(language) * phrase.members.size, -phrase.words.size))
 }
 
 fn mostly_same(a: [Size], b: [Size], options: Options) -> Bool {
@@ -94,13 +121,14 @@ fn piles(phrases: [Shared], options: Options) -> List<Pile> {
   done
 }
 
-fn folder_of(pile: Pile, phrases: [Shared]) -> Folder {
+fn folder_of(pile: Pile, phrases: [Shared], language: Language) -> Folder {
   var listed = List<Shared>()
   for rank in pile.ranks {
     phrase = phrases[rank]
     adds_member = phrase.members.any(member => not listed.any(other => other.members.has(member)))
-    repeats =
-      phrase.words.any(word => is_content(word) and listed.any(other => other.words.has(word)))
+    repeats = phrase.words.any(
+      word => language.is_content(word) and listed.any(other => other.words.has(word))
+    )
     if adds_member or not repeats { listed.push(phrase) }
   }
 
@@ -110,15 +138,16 @@ fn folder_of(pile: Pile, phrases: [Shared]) -> Folder {
     }),
     members: pile.members.sorted(),
     score: pile.members.sum(member => {
-      listed.filter(phrase => phrase.members.has(member))[0].weight()
+      listed.filter(phrase => phrase.members.has(member))[0].weight(language)
     }),
   }
 }
 
-fn plain_grouping(results: [SearchResult], options: Options) -> Grouping {
-  phrases = shared_phrases(results, options)
-  ranked =
-    piles(phrases, options).map(pile => folder_of(pile, phrases)).sorted_by(folder => -folder.score)
+fn plain_grouping(results: [SearchResult], options: Options, language: Language) -> Grouping {
+  phrases = shared_phrases(results, options, language)
+  ranked = piles(phrases, options)
+    .map(pile => folder_of(pile, phrases, language))
+    .sorted_by(folder => -folder.score)
   folders = copy ranked.first_items(options.max_folders)
   positions = List.filled_by(results.size, index => Size(index))
   Grouping {
@@ -182,17 +211,29 @@ fn some_options(edit rng: random.Rng) -> Options {
   }
 }
 
+// A third of these have no families. The rest may have empty ones, repeated words, punctuation and
+// words that several families list.
+fn some_language(edit rng: random.Rng, max_families: Size) -> Language {
+  if rng.below(3) == 0 { return Language([]) }
+
+  Language(List.filled_by(1 + rng.below(max_families), _ => List.filled_by(rng.below(7), _ => {
+    if rng.below(3) == 0 { "w{rng.below(200)}" } else { vocabulary[rng.below(vocabulary.size)] }
+  })))
+}
+
 test "agrees with the plain version" (seed: u32) {
   var rng = random.new(seed)
   results = search(edit rng)
   options = some_options(edit rng)
-  expect phrasefolders.group(results, query, filler, options) == plain_grouping(results, options)
+  language = some_language(edit rng, 5)
+  expect phrasefolders.group(results, query, filler, options, language.families)
+    == plain_grouping(results, options, language)
 }
 
 test "keeps the rules" (seed: u32) {
   var rng = random.new(seed)
   results = search(edit rng)
-  expect_rules(results, some_options(edit rng))
+  expect_rules(results, some_options(edit rng), some_language(edit rng, 5))
 }
 
 test "agrees with the plain version, and keeps the rules, on a search of real size" (seed: u32) {
@@ -200,17 +241,21 @@ test "agrees with the plain version, and keeps the rules, on a search of real si
   var rng = random.new(seed)
   results = full_search(edit rng)
   options = some_options(edit rng)
-  expect phrasefolders.group(results, query, filler, options) == plain_grouping(results, options)
-  expect_rules(results, options)
+  language = some_language(edit rng, 100)
+  expect phrasefolders.group(results, query, filler, options, language.families)
+    == plain_grouping(results, options, language)
+  expect_rules(results, options, language)
 }
 
-fn expect_rules(results: [SearchResult], options: Options) {
-  Grouping { folders, leftovers } = phrasefolders.group(results, query, filler, options)
+fn expect_rules(results: [SearchResult], options: Options, language: Language) {
+  Grouping { folders, leftovers } =
+    phrasefolders.group(results, query, filler, options, language.families)
 
   for index, item in results {
-    contained = runs(item, options.max_words).map(run => lower(run))
+    contained = runs(item, options.max_words).map(run => language.plain(run))
     for folder in folders {
-      expect folder.members.has(index) == folder.phrases.any(phrase => contained.has(lower(phrase)))
+      expect folder.members.has(index)
+        == folder.phrases.any(phrase => contained.has(language.plain(phrase)))
     }
 
     expect leftovers.has(index) != folders.any(folder => folder.members.has(index))
@@ -222,7 +267,7 @@ fn expect_rules(results: [SearchResult], options: Options) {
     expect folder.label().words().map(word => Text(word)) == folder.phrases[0]
     for phrase in folder.phrases {
       expect phrase.size <= options.max_words
-      expect lower(phrase).any(word => is_content(word))
+      expect language.plain(phrase).any(word => language.is_content(word))
       expect folder.members.any(member => runs(results[member], options.max_words).has(phrase))
     }
 
@@ -233,14 +278,58 @@ fn expect_rules(results: [SearchResult], options: Options) {
   }
 }
 
+// Replaces each word that has a family with any word of that family.
+fn swapped(words: [Text], language: Language, edit rng: random.Rng) -> List<Text> {
+  words.map(word => {
+    forms = language.heads.keys().filter(form => language.head(form) == language.head(word))
+    Text(rng.choice(forms) else word)
+  })
+}
+
+fn without_spellings(take grouping: Grouping, language: Language) -> Grouping {
+  for edit folder in grouping.folders {
+    folder.phrases = folder.phrases.map(phrase => language.plain(phrase))
+  }
+
+  grouping
+}
+
+test "swapping words for others of their family changes only how phrases are spelled" (seed: u32) {
+  var rng = random.new(seed)
+  results = search(edit rng)
+  options = some_options(edit rng)
+  language = some_language(edit rng, 5)
+  before = phrasefolders.group(results, query, filler, options, language.families)
+  after = phrasefolders.group(
+    results.map(item => SearchResult {
+      sentences: item.sentences.map(sentence => swapped(sentence, language, edit rng)),
+    }),
+    swapped(query, language, edit rng),
+    swapped(filler, language, edit rng),
+    options,
+    language.families,
+  )
+  expect without_spellings(after, language) == without_spellings(before, language)
+}
+
+test "the order within a family makes no difference" (seed: u32) {
+  var rng = random.new(seed)
+  results = search(edit rng)
+  var families = some_language(edit rng, 5).families
+  before = phrasefolders.group(results, query, filler, families: families)
+  for edit family in families { rng.shuffle(edit family) }
+  expect phrasefolders.group(results, query, filler, families: families) == before
+}
+
 test "takes any tokens and any options, and loses no result" (
   results: [SearchResult],
   searched: [Text],
   skipped: [Text],
   options: Options,
+  families: [List<Text>],
 ) {
   twice = results + results
-  Grouping { folders, leftovers } = phrasefolders.group(twice, searched, skipped, options)
+  Grouping { folders, leftovers } = phrasefolders.group(twice, searched, skipped, options, families)
   for index in 0..twice.size {
     expect leftovers.has(index) != folders.any(folder => folder.members.has(index))
   }
