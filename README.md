@@ -58,6 +58,21 @@ The package knows no language, so "mouse" and "mice" are different words unless 
 - If any word of a family is filler, all are. Otherwise, if any is a query word, all are.
 - A word that's listed in several families belongs to the first alone. Punctuation in a family is ignored.
 
+## Where each result matched
+A page can't highlight "mice" by looking for the label "mouse". `group_with_matches` takes the same arguments as `group`, with or without families, and returns the same `grouping` along with its `matches`:
+
+    MatchedGrouping { grouping, matches } = phrasefolders.group_with_matches(results, query, filler)
+
+`matches[i]` has a `Match` for each member of `grouping.folders[i]`, in the same order.
+
+| Field | Meaning |
+|-|-|
+| `member` | The result's position in `results` |
+| `phrase` | The first of the folder's phrases that the result contains, as a position in `folder.phrases` |
+| `places` | Every place where that phrase begins in the result, in reading order, including any that overlap |
+
+A place has a `sentence` and a `word`, counted from 0 in what you passed. From there, the match is `folder.phrases[phrase].size` words long.
+
 ## The demo
 demo/main.stet has a small tokenizer and 18 results for "crane". It can also group the lines of a file.
 

@@ -10,8 +10,9 @@ import bitset { BitSet }
 
 import ./src/clusters
 import ./src/corpus
-import ./src/folders
-import ./src/phrases
+import ./src/folders { Draft }
+import ./src/matches
+import ./src/phrases { Phrase }
 import ./src/rules {
   are_distinct, is_ascending, is_filed, is_quoted, is_ranked, leaves_none_out, lists, members_fit,
   says_something, share_no_word,
@@ -21,6 +22,8 @@ import ./src/suffix_tree
 
 pub type SearchResult = corpus.SearchResult
 pub type Folder = folders.Folder
+pub type Match = matches.Match
+pub type WordPlace = matches.WordPlace
 
 pub type OverlapPercent = clusters.OverlapPercent
 pub type WordLimit = Size where it >= 1
@@ -51,6 +54,18 @@ pub data Grouping {
   // The positions of the results that are in none of those, in ascending order.
   leftovers: List<Size>,
 }
+
+// The matches aren't a field of Folder or Grouping, since a new field would break each program that
+// takes one of those apart with a pattern.
+pub data MatchedGrouping {
+  grouping: Grouping,
+
+  // `matches[i][j]` is for `grouping.folders[i].members[j]`.
+  matches: List<List<Match>>,
+}
+
+// The best folders, and the phrases that their ranks refer to.
+data Selection { drafts: List<Draft>, shared: List<Phrase> }
 
 // Sorts the results of a search into folders. `query` has the words that were searched for, and
 // `filler` has words such as "the" and "of". Split both into words just as the results were. Words
@@ -110,6 +125,31 @@ pub fn group(
   claim result.folders.size <= options.max_folders
   claim is_ranked(result.folders)
 
+  select(results, query, filler, options, families).grouping(results.size)
+}
+
+// Does what `group` does, and also says which phrase each member is there for, and where it has it.
+pub fn group_with_matches(
+  results: [SearchResult],
+  query: [Text],
+  filler: [Text],
+  options: Options = Options {},
+  families: [List<Text>] = [],
+) -> MatchedGrouping {
+  selection = select(results, query, filler, options, families)
+  MatchedGrouping {
+    grouping: selection.grouping(results.size),
+    matches: selection.drafts.map(draft => matches.of_members(draft, selection.shared)),
+  }
+}
+
+fn select(
+  results: [SearchResult],
+  query: [Text],
+  filler: [Text],
+  options: Options,
+  families: [List<Text>],
+) -> Selection {
   text = corpus.Corpus.new(results, query, filler, families)
   limits = suffix_tree.Limits { max_words: options.max_words, min_results: options.min_results }
   shared = phrases.ranked(text, suffix_tree.build(text, limits))
@@ -119,29 +159,34 @@ pub fn group(
     options.overlap_percent,
     proof_only(shared),
   )
-  chosen = best(
+  drafts = best(
     merged.map(cluster => folders.from_cluster(cluster, shared, text, results)),
     options.max_folders,
   )
-  Grouping { folders: chosen, leftovers: leftovers(chosen, results.size) }
+  Selection { drafts, shared }
+}
+
+fn Selection.grouping(self, result_count: Size) -> Grouping {
+  chosen = @drafts.map(draft => draft.folder)
+  Grouping { folders: chosen, leftovers: leftovers(chosen, result_count) }
 }
 
 // The sort is stable, so a tie goes to the folder with the better label.
-fn best(take all: List<Folder>, count: Size) -> List<Folder> {
-  proved require every folder in all { folder.score >= 0 }
-  claim result.size == min(count, (old all).size) and is_ranked(result)
-  claim every folder in result { (old all).has(folder) }
+fn best(take all: List<Draft>, count: Size) -> List<Draft> {
+  proved require every draft in all { draft.folder.score >= 0 }
+  claim result.size == min(count, (old all).size) and is_ranked(folders_of(result))
+  claim every draft in result { (old all).has(draft) }
 
   // No folder is dropped for one with a lower score.
-  claim every folder in old all {
-    result.has(folder) or every kept in result { kept.score >= folder.score }
+  claim every draft in old all {
+    result.has(draft) or every kept in result { kept.folder.score >= draft.folder.score }
   }
 
   claim every percent: Int {
-    if are_distinct(old all, percent) { are_distinct(result, percent) }
+    if are_distinct(folders_of(old all), percent) { are_distinct(folders_of(result), percent) }
   }
 
-  all.sort_by(folder => -folder.score)
+  all.sort_by(draft => -draft.folder.score)
   all.truncate(count)
   all
 }
@@ -161,3 +206,5 @@ fn leftovers(chosen: [Folder], result_count: Size) -> List<Size> {
 
   filed.complement(result_count).list()
 }
+
+spec fn folders_of(drafts: [Draft]) -> [Folder] { drafts.map(draft => draft.folder) }

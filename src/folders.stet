@@ -20,6 +20,9 @@ pub data Folder {
   score: Int,
 }
 
+// A folder, and for each of its phrases, that phrase's position in the list of all shared phrases.
+pub data Draft { folder: Folder, ranks: List<Size> }
+
 // Returns the folder's best phrase, with a space between its words.
 pub fn Folder.label(self) -> Text {
   // This is proved of the folders that `group` returns.
@@ -38,28 +41,29 @@ pub fn from_cluster(
   phrases: [Phrase],
   corpus: Corpus,
   results: [SearchResult],
-) -> Folder {
+) -> Draft {
   // Requiring `stands_for` here would stop an importer from proving `must not panic`, since it
   // calls `unicode.name_key`. So the claims that need it have it as a condition.
   proved require corpus.has_shape_of(results)
     and every phrase in phrases { phrase.is_sound(corpus) }
   proved require cluster.is_sound(phrases)
-  claim result.score >= 0
-  claim result.phrases.size > 0 and result.members == cluster.members.items()
-  claim is_ascending(result.members)
-  claim any phrase in phrases { phrase.owners.size <= result.members.size }
+  claim result.folder.score >= 0
+  claim result.folder.phrases.size > 0 and result.folder.members == cluster.members.items()
+  claim is_ascending(result.folder.members)
+  claim any phrase in phrases { phrase.owners.size <= result.folder.members.size }
 
-  claim if corpus.stands_for(results) { members_fit(result, results, corpus.families) }
-  claim if corpus.stands_for(results) { leaves_none_out(result, results, corpus.families) }
+  claim if corpus.stands_for(results) { members_fit(result.folder, results, corpus.families) }
+  claim if corpus.stands_for(results) { leaves_none_out(result.folder, results, corpus.families) }
   claim if corpus.stands_for(results) {
-    every name in result.phrases { is_quoted(name, results) and has_content(name, corpus) }
+    every name in result.folder.phrases { is_quoted(name, results) and has_content(name, corpus) }
   }
 
-  claim every name in result.phrases {
+  claim every name in result.folder.phrases {
     any phrase in phrases { name.size == phrase.words.size }
   }
 
   var names = List<List<Text>>(), score = 0, members = BitSet.new(), used_words = Set<TermId>()
+  var listed = List<Size>()
   ranks = cluster.ranks.sorted()
 
   // No result adds to the score twice, so the score can't overflow.
@@ -103,6 +107,7 @@ pub fn from_cluster(
     }
 
     names.push(name)
+    listed.push(rank)
     spec scored = scored + phrase.owners.filter(owner => not members.has(owner))
     proof pigeonhole_in_range(scored, member => member, 0, results.size)
     score += phrase.weight * new_members
@@ -117,7 +122,7 @@ pub fn from_cluster(
     pigeonhole(phrases[ranks[0]].owners, owner => owner, folder.members)
   }
 
-  folder
+  Draft { folder, ranks: listed }
 }
 
 // Returns the phrase as the results most often write it. A tie goes to the earliest spelling.

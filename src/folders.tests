@@ -9,7 +9,7 @@ fn folder_of(texts: [Str]) -> Folder {
   [cluster] = clusters.merge(clusters.candidates(shared, 100), 0, proof_only(shared))
     else panic("these results should form one cluster")
 
-  from_cluster(cluster, shared, corpus, results_of(texts))
+  from_cluster(cluster, shared, corpus, results_of(texts)).folder
 }
 
 test "a phrase isn't listed again in parts" {

@@ -1,7 +1,7 @@
 // Compares the package with a slow, plain version that has no tree and tries every phrase, and
 // checks the rules in NOTES.md on the same searches.
 
-import phrasefolders { Folder, Grouping, Options, SearchResult }
+import phrasefolders { Folder, Grouping, Match, MatchedGrouping, Options, SearchResult, WordPlace }
 import random
 
 // Few words, so that results often share phrases. They're ASCII, which keeps the model simple.
@@ -156,6 +156,37 @@ fn plain_grouping(results: [SearchResult], options: Options, language: Language)
   }
 }
 
+fn places_of(phrase: [Text], item: SearchResult, language: Language) -> List<WordPlace> {
+  wanted = language.plain(phrase)
+  var places = List<WordPlace>()
+  for sentence, written in item.sentences {
+    words = language.plain(written)
+    for word in 0..words.size {
+      if words[word..].first_items(wanted.size) == wanted {
+        places.push(WordPlace { sentence, word })
+      }
+    }
+  }
+
+  places
+}
+
+fn plain_matches(folder: Folder, results: [SearchResult], language: Language) -> List<Match> {
+  folder.members.map(member => {
+    found = folder.phrases.map(phrase => places_of(phrase, results[member], language))
+    phrase = found.find_where(places => not places.is_empty()) else panic("a member has no phrase")
+    Match { member, phrase, places: found[phrase] }
+  })
+}
+
+fn expect_plain_answers(results: [SearchResult], options: Options, language: Language) {
+  grouping = plain_grouping(results, options, language)
+  matches = grouping.folders.map(folder => plain_matches(folder, results, language))
+  expect phrasefolders.group(results, query, filler, options, language.families) == grouping
+  expect phrasefolders.group_with_matches(results, query, filler, options, language.families)
+    == MatchedGrouping { grouping, matches }
+}
+
 // Makes up to 15 results, of which some copy a sentence from an earlier one.
 fn search(edit rng: random.Rng) -> List<SearchResult> {
   var results = List<SearchResult>(), written = List<List<Text>>()
@@ -226,8 +257,7 @@ test "agrees with the plain version" (seed: u32) {
   results = search(edit rng)
   options = some_options(edit rng)
   language = some_language(edit rng, 5)
-  expect phrasefolders.group(results, query, filler, options, language.families)
-    == plain_grouping(results, options, language)
+  expect_plain_answers(results, options, language)
 }
 
 test "keeps the rules" (seed: u32) {
@@ -242,8 +272,7 @@ test "agrees with the plain version, and keeps the rules, on a search of real si
   results = full_search(edit rng)
   options = some_options(edit rng)
   language = some_language(edit rng, 100)
-  expect phrasefolders.group(results, query, filler, options, language.families)
-    == plain_grouping(results, options, language)
+  expect_plain_answers(results, options, language)
   expect_rules(results, options, language)
 }
 
@@ -286,12 +315,12 @@ fn swapped(words: [Text], language: Language, edit rng: random.Rng) -> List<Text
   })
 }
 
-fn without_spellings(take grouping: Grouping, language: Language) -> Grouping {
-  for edit folder in grouping.folders {
+fn without_spellings(take answer: MatchedGrouping, language: Language) -> MatchedGrouping {
+  for edit folder in answer.grouping.folders {
     folder.phrases = folder.phrases.map(phrase => language.plain(phrase))
   }
 
-  grouping
+  answer
 }
 
 test "swapping words for others of their family changes only how phrases are spelled" (seed: u32) {
@@ -299,8 +328,8 @@ test "swapping words for others of their family changes only how phrases are spe
   results = search(edit rng)
   options = some_options(edit rng)
   language = some_language(edit rng, 5)
-  before = phrasefolders.group(results, query, filler, options, language.families)
-  after = phrasefolders.group(
+  before = phrasefolders.group_with_matches(results, query, filler, options, language.families)
+  after = phrasefolders.group_with_matches(
     results.map(item => SearchResult {
       sentences: item.sentences.map(sentence => swapped(sentence, language, edit rng)),
     }),
@@ -316,9 +345,9 @@ test "the order within a family makes no difference" (seed: u32) {
   var rng = random.new(seed)
   results = search(edit rng)
   var families = some_language(edit rng, 5).families
-  before = phrasefolders.group(results, query, filler, families: families)
+  before = phrasefolders.group_with_matches(results, query, filler, families: families)
   for edit family in families { rng.shuffle(edit family) }
-  expect phrasefolders.group(results, query, filler, families: families) == before
+  expect phrasefolders.group_with_matches(results, query, filler, families: families) == before
 }
 
 test "takes any tokens and any options, and loses no result" (
