@@ -74,7 +74,7 @@ A page can't highlight "mice" by looking for the label "mouse". `group_with_matc
 A place has a `sentence` and a `word`, counted from 0 in what you passed. From there, the match is `folder.phrases[phrase].size` words long.
 
 ## The demo
-demo/main.stet has a small tokenizer and 18 results for "crane". It can also group the lines of a file.
+demo/main.stet has a small tokenizer and 18 results for "crane", with a few families for their words. It puts brackets around the words that matched. It can also group the lines of a file, without families.
 
     stet build demo/main.stet -o tmp/demo
     tmp/demo

@@ -18,27 +18,54 @@ fn printed(arguments: List<Text>) -> Text {
 test "the sample's best folders are birds, machines and paper folding" {
   output = printed([])
   titles = output.lines().filter(line => not line.starts_with(" "))
-  expect titles[..3]
-    == ["wading bird, wading (6)", "Heavy lifting (4)", "Paper Crane, Paper, origami (5)"]
+  expect titles[..3] == ["wading bird (6)", "Heavy lifting (4)", "Paper Crane, origami (5)"]
   expect titles.last() == "Other results (2)"
 }
 
 test "a file's lines are grouped for the words that follow its name" {
   expect printed(["bass.txt", "bass"]) == """
     Bass guitar (2)
-      Bass guitar, used
-      A (bass) guitar
+      [Bass] [guitar], used
+      A ([bass]) [guitar]
     Other results (1)
       Sea bass
 
     """
 }
 
-// Returns the titles of the folders for a page of results.
-fn titles_for(page: Str, query: Str) -> List<Text> {
+test "the sample's lines are marked in whatever form they have the phrase" {
+  output = printed([])
+  expect output.contains("the sandhill crane and other [wading] [birds].\n")
+  expect output.contains("  A Thousand [Paper] [Cranes]. The origami tradition")
+}
+
+fn shown(page: Str, query: Str) -> Text {
   var stdout = FakeStdout.new()
   with Console = edit stdout { show_search(page, query) }
-  output = stdout.out.utf8_lossy()
+  stdout.out.utf8_lossy()
+}
+
+test "each word of overlapping matches is marked once, and the same word elsewhere isn't" {
+  expect shown("ha! Aha  ha ha “ha”...\nha ha", "")
+    == "ha ha (2)\n  ha! Aha  [ha] [ha] “[ha]”...\n  [ha] [ha]\nOther results (0)\n"
+}
+
+test "a mark goes around the word that the tokenizer has there, and changes nothing else" (
+  pieces: [Text],
+) {
+  line = pieces.join(each(" ", ".", ", , ", "”")).replace("[", "(").replace("]", ")")
+  for sentence, tokens in tokenize(line).sentences {
+    for word, token in tokens {
+      output = marked(line, Set.of([WordPlace { sentence, word }]))
+      expect output.contains("[{token}]")
+      expect output.replace("[", "").replace("]", "") == line
+    }
+  }
+}
+
+// Returns the titles of the folders for a page of results.
+fn titles_for(page: Str, query: Str) -> List<Text> {
+  output = shown(page, query)
   output.lines().filter(line => not line.starts_with(" ")).map(line => Text(line))
 }
 
