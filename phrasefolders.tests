@@ -112,6 +112,21 @@ test "the defaults are those that README.md gives" {
   }
 }
 
+// A pattern has to list every field, so a new one would stop such a program from building.
+test "a program from before families and matches can still take each record apart" {
+  Options {
+    max_folders,
+    max_words: _,
+    min_results: _,
+    overlap_percent: _,
+    max_candidates: _,
+  } = Options {}
+
+  Grouping { folders: found, leftovers: rest } = grouped(cranes, Options { max_folders })
+  Folder { phrases: names, members, score } = found[0]
+  expect names == [words("wading bird")] and members == [0, 3, 7] and score == 12 and rest == [6]
+}
+
 // Results 2n and 2n + 1 have the word "wn", and share nothing with any others.
 fn pairs(count: Size) -> List<SearchResult> {
   List.filled_by(count * 2, index => SearchResult { sentences: [["w{index / 2}"]] })

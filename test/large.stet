@@ -1,6 +1,6 @@
 // Groups far more results than a search would return, and prints how long that took.
 
-import phrasefolders { Grouping, SearchResult }
+import phrasefolders { Grouping, MatchedGrouping, SearchResult, WordPlace }
 import random
 
 const result_count = 50_000
@@ -46,8 +46,39 @@ fn handles_a_copied_book() -> Bool {
   folder.label() == "word0 word1 word2 word3 word4" and folder.members == [0, 1]
 }
 
+// The families are a whole language's: 100,000 words, in pairs such as "word7" and "Wörd7s".
+fn timed_with_matches(name: Str, results: [SearchResult]) -> MatchedGrouping {
+  families = List.filled_by(50_000, index => words("word{index} Wörd{index}s"))
+  start = Clock.monotonic()
+  answer = phrasefolders.group_with_matches(results, ["crane"], ["the"], families: families)
+  Console.print("{name}: {Clock.monotonic() - start}")
+  answer
+}
+
+// Nearly all of this one's time goes to the families that it doesn't use.
+fn finds_the_last_family() -> Bool {
+  results =
+    ["word49999", "WÖRD49999S", "word1"].map(text => SearchResult { sentences: [words(text)] })
+  [folder] = timed_with_matches("a language's families", results).grouping.folders else return false
+  folder.label() == "word49999" and folder.members == [0, 1]
+}
+
+fn gives_every_overlapping_place() -> Bool {
+  results =
+    List.filled(result_count, SearchResult { sentences: [words("word7 wörd7s ".repeat(15))] })
+  [matches] =
+    timed_with_matches("one word in two forms, with matches", results).matches else return false
+  places = List.filled_by(26, word => WordPlace { sentence: 0, word })
+  matches.size == result_count
+    and matches.all(found => found.phrase == 0 and found.places == places)
+}
+
 fn main() -> u8 {
-  if finds_topics_in_noise() and handles_one_repeated_word() and handles_a_copied_book() {
+  if finds_topics_in_noise()
+      and handles_one_repeated_word()
+      and handles_a_copied_book()
+      and finds_the_last_family()
+      and gives_every_overlapping_place() {
     return 0
   }
 
