@@ -150,20 +150,61 @@ fn select(
   options: Options,
   families: [List<Text>],
 ) -> Selection {
+  claim every draft in result.drafts { draft.is_sound(result.shared) }
+  claim every draft in result.drafts {
+    members_fit(draft.folder, results, families)
+      and leaves_none_out(draft.folder, results, families)
+  }
+
+  claim every draft in result.drafts {
+    is_ascending(draft.folder.members) and draft.folder.members.size >= options.min_results
+  }
+
+  claim every draft in result.drafts {
+    draft.folder.phrases.size > 0 and every phrase in draft.folder.phrases {
+      says_something(phrase, query, filler, families)
+        and is_quoted(phrase, results)
+        and phrase.size <= options.max_words
+    }
+  }
+
+  claim are_distinct(folders_of(result.drafts), options.overlap_percent)
+  claim result.drafts.size <= options.max_folders and is_ranked(folders_of(result.drafts))
+  claim if result.drafts.is_empty() and options.max_folders > 0 and options.max_candidates > 0 {
+    share_no_word(results, options.min_results, query, filler, families)
+  }
+
   text = corpus.Corpus.new(results, query, filler, families)
   limits = suffix_tree.Limits { max_words: options.max_words, min_results: options.min_results }
   shared = phrases.ranked(text, suffix_tree.build(text, limits))
   proof shared_words.no_word_is_shared(text, results, options.min_results, query, filler)
+  prove if shared.is_empty() { shared_words.none_is_shared(text, options.min_results) }
+  prove if shared.is_empty() {
+    share_no_word(results, options.min_results, query, filler, text.families)
+  }
+
+  prove if shared.is_empty() {
+    share_no_word(results, options.min_results, query, filler, families)
+  }
+
   merged = clusters.merge(
     clusters.candidates(shared, options.max_candidates),
     options.overlap_percent,
     proof_only(shared),
   )
-  drafts = best(
-    merged.map(cluster => folders.from_cluster(cluster, shared, text, results)),
-    options.max_folders,
-  )
-  Selection { drafts, shared }
+  all = merged.map(cluster => folders.from_cluster(cluster, shared, text, results))
+  prove every phrase in shared { phrase.words.size <= options.max_words }
+  prove every draft in all {
+    every phrase in draft.folder.phrases { phrase.size <= options.max_words }
+  }
+
+  prove every draft in all {
+    every phrase in draft.folder.phrases { says_something(phrase, query, filler, families) }
+  }
+
+  prove every i, draft in all { draft.folder.members == merged[i].members.items() }
+  prove are_distinct(folders_of(all), options.overlap_percent)
+  Selection { drafts: best(all, options.max_folders), shared }
 }
 
 fn Selection.grouping(self, result_count: Size) -> Grouping {

@@ -21,11 +21,12 @@ pub data Term { key: WordKey, role: Role }
 // Where a word is: in which result, in which of its sentences, and how far along.
 pub data Place { owner: Size, sentence: Size, start: Size }
 
-// `results` has the same shape as the search results that it was made from.
+// `results` has the same shape as the search results that it was made from. Only claims read
+// `families`.
 pub type Corpus {
   pub readonly results: List<List<List<TermId>>>,
   pub readonly terms: List<Term>,
-  pub readonly families: ProofOnly<List<List<Text>>>,
+  pub readonly families: [List<Text>],
 }
   claim every sentences in @results {
     every words in sentences {
@@ -41,6 +42,7 @@ pub fn Corpus.new(
   filler: [Text],
   families: [List<Text>] = [],
 ) -> Corpus {
+  from families
   claim result.families == families and result.stands_for(results)
   claim every term in result.terms {
     (term.role == :content) == is_content(term.key, query, filler, families)
@@ -56,7 +58,7 @@ pub fn Corpus.new(
   query_keys = keys_of(query, index)
   filler_keys = keys_of(filler, index)
   terms = vocabulary.keys.map(key => Term { key, role: role_of(key, query_keys, filler_keys) })
-  Corpus { results: numbered, terms, families: proof_only(families) }
+  Corpus { results: numbered, terms, families }
 }
 
 // Returns the words from a place to the end of its sentence.
@@ -73,7 +75,9 @@ pub fn Corpus.role(self, id: TermId) -> Role {
 }
 
 fn keys_of(words: [Text], index: FamilyIndex) -> Set<WordKey> {
-  claim every key: WordKey { result.has(key) == is_key_of(key, words, index.families) }
+  claim if index.is_sound() {
+    every key: WordKey { result.has(key) == is_key_of(key, words, index.families) }
+  }
 
   Set.of(words.map(word => index.key(word)))
 }
@@ -84,9 +88,8 @@ fn Vocabulary.number_sentences(
   index: FamilyIndex,
 ) -> List<List<TermId>> {
   proved require @is_sound()
-  claim @is_sound()
-    and @extends(old self)
-    and sentences_match(result, sentences, @keys, index.families)
+  claim @is_sound() and @extends(old self)
+  claim if index.is_sound() { sentences_match(result, sentences, @keys, index.families) }
 
   var numbered = List<List<TermId>>()
   for sentence in sentences { numbered.push(@number_words(sentence, index)) }
@@ -96,7 +99,8 @@ fn Vocabulary.number_sentences(
 
 fn Vocabulary.number_words(edit self, words: [Text], index: FamilyIndex) -> List<TermId> {
   proved require @is_sound()
-  claim @is_sound() and @extends(old self) and words_match(result, words, @keys, index.families)
+  claim @is_sound() and @extends(old self)
+  claim if index.is_sound() { words_match(result, words, @keys, index.families) }
 
   var numbered = List<TermId>()
   for word in words { numbered.push(@number(word, index)) }
@@ -107,7 +111,8 @@ fn Vocabulary.number_words(edit self, words: [Text], index: FamilyIndex) -> List
 fn Vocabulary.number(edit self, word: Str, index: FamilyIndex) -> TermId {
   proved require @is_sound()
   claim @is_sound() and @extends(old self)
-  claim result < @keys.size and @keys[result] == key_of(word, index.families)
+  claim result < @keys.size
+  claim if index.is_sound() { @keys[result] == key_of(word, index.families) }
 
   key = index.key(word)
   if @ids.get(key) is some(known) { return known }

@@ -47,7 +47,7 @@ pub fn from_cluster(
   proved require corpus.has_shape_of(results)
     and every phrase in phrases { phrase.is_sound(corpus) }
   proved require cluster.is_sound(phrases)
-  claim result.folder.score >= 0
+  claim result.folder.score >= 0 and result.is_sound(phrases)
   claim result.folder.phrases.size > 0 and result.folder.members == cluster.members.items()
   claim is_ascending(result.folder.members)
   claim any phrase in phrases { phrase.owners.size <= result.folder.members.size }
@@ -78,6 +78,11 @@ pub fn from_cluster(
 
     invariant every member: Int {
       if members.has(member) { cluster.members.has(member) }
+    }
+
+    invariant listed.size == names.size and every at in listed { at < phrases.size }
+    invariant every member: Int {
+      if members.has(member) { has_place(member, listed, phrases) }
     }
 
     invariant names.size > 0 or (done == 0 and used_words.is_empty())
@@ -144,6 +149,19 @@ fn spelling_at(results: [SearchResult], place: Place, size: Size) -> [Text] {
   proved require has_room(results, place, size)
 
   results[place.owner].sentences[place.sentence][place.start..place.start + size]
+}
+
+// Whether each of the folder's phrases has a rank, and each member has a place for one of those.
+pub spec fn Draft.is_sound(self, phrases: [Phrase]) -> Bool {
+  @ranks.size == @folder.phrases.size
+    and (every rank in @ranks { rank < phrases.size })
+    and every member in @folder.members { has_place(member, @ranks, phrases) }
+}
+
+pub spec fn has_place(member: Int, ranks: [Size], phrases: [Phrase]) -> Bool {
+  any rank in ranks {
+    rank < phrases.size and any place in phrases[rank].places { place.owner == member }
+  }
 }
 
 // Whether one of these words is a spelling of a content word.

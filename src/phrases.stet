@@ -73,9 +73,10 @@ pub spec fn Phrase.is_sound(self, corpus: Corpus) -> Bool {
     and (any id in @words { corpus.terms[id].role == :content })
     and (every place in @places { is_at(corpus, @words, place) })
     and (every place: Place {
-      if is_at(corpus, @words, place) { @owners.has(place.owner) }
+      if is_at(corpus, @words, place) { @places.has(place) and @owners.has(place.owner) }
     })
     and @places.size > 0
+    and suffix_tree.is_in_order(@places)
     and is_ascending(@owners)
     and (every owner in @owners {
       any place in @places { place.owner == owner }

@@ -143,17 +143,17 @@ pub spec fn family_of(name: Str, families: [List<Text>]) -> Int? {
 }
 
 pub spec fn is_listed(name: Str, family: [Text]) -> Bool {
-  any word in family {
-    unicode.name_key(word) returns _ and unicode.name_key(word) == name
-  }
+  any word in family { has_name(word) and unicode.name_key(word) == name }
 }
 
-// `group` works out each of these keys, so they do return. Saying so here lets a proof use this for
-// every key at once.
+// This is true of every word that `group` is given, since it works out each one's name. Saying so
+// lets a proof speak of every word at once.
+pub spec fn has_name(word: Str) -> Bool {
+  word.size <= Size.max_items() and unicode.name_key(word) returns _
+}
+
 pub spec fn is_key_of(key: WordKey, words: [Text], families: [List<Text>]) -> Bool {
-  any word in words {
-    unicode.name_key(word) returns _ and key_of(word, families) == key
-  }
+  any word in words { has_name(word) and key_of(word, families) == key }
 }
 
 // Whether no word that could be a label is in as many as `count` results, in any form.

@@ -186,11 +186,17 @@ pub spec fn Node.is_within(self, limits: Limits) -> Bool {
   @places.size > 0 and @depth <= limits.max_words and owners(@places).size >= limits.min_results
 }
 
-// Whether the places of each result come before those of the next.
+// Whether the places are in the order of the text, with none repeated.
 pub spec fn is_in_order(places: [Place]) -> Bool {
   every j in 0..places.size {
-    every i in 0..j { places[i].owner <= places[j].owner }
+    every i in 0..j { is_before(places[i], places[j]) }
   }
+}
+
+// Comparing tuples here would stop an importer from proving `must not panic`.
+pub spec fn is_before(a: Place, b: Place) -> Bool {
+  if a.owner != b.owner { return a.owner < b.owner }
+  if a.sentence != b.sentence { a.sentence < b.sentence } else { a.start < b.start }
 }
 
 // Whether the same `depth` words follow each of these places, within its sentence.

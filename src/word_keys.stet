@@ -2,35 +2,46 @@
 
 import unicode
 
-import ./rules { family_of, is_only_punctuation, key_of }
+import ./rules { family_of, is_listed, is_only_punctuation, key_of }
 
 // What words are compared by: the position of a word's family, or the word in lower case if it has
 // none.
 pub type WordKey = family(Size) | word(Text)
 
-// `positions` says which family each word belongs to. Its words are in lower case.
-pub type FamilyIndex {
-  positions: Map<Text, Size>,
-  pub readonly families: ProofOnly<List<List<Text>>>,
-}
-  claim every name: Text { @positions.get(name) == family_of(name, @families) }
+// `positions` says which family each word belongs to. Its words are in lower case. Only claims
+// read `families`, which isn't a ProofOnly because proofs need to know that its sizes are limited.
+pub type FamilyIndex { positions: Map<Text, Size>, pub readonly families: [List<Text>] }
 
 pub fn FamilyIndex.new(families: [List<Text>]) -> FamilyIndex {
-  claim result.families == families
+  claim result.families == families and result.is_sound()
 
   var positions = Map<Text, Size>()
   for position, family in families {
-    for word in family {
+    invariant every other: Text {
+      positions.get(other) == family_of(other, families[..position])
+    }
+
+    for done, word in family {
+      invariant every other: Text {
+        if family_of(other, families[..position]) is some(earlier) {
+          positions.get(other) == earlier
+        } else if not is_only_punctuation(other) and is_listed(other, family[..done]) {
+          positions.get(other) == position
+        } else {
+          not positions.has(other)
+        }
+      }
+
       name = unicode.name_key(word)
       if not is_punctuation(name) and not positions.has(name) { positions[name] = position }
     }
   }
 
-  FamilyIndex { positions, families: proof_only(families) }
+  FamilyIndex { positions, families }
 }
 
 pub fn FamilyIndex.key(self, word: Str) -> WordKey {
-  claim result == key_of(word, @families)
+  claim if @is_sound() { result == key_of(word, @families) }
 
   name = unicode.name_key(word)
   if @positions.get(name) is some(position) { :family(position) } else { :word(name) }
@@ -47,4 +58,10 @@ pub fn is_punctuation(token: Str) -> Bool {
 fn is_letter_or_numeral(category: unicode.Category) -> Bool {
   category is :uppercase_letter | :lowercase_letter | :titlecase_letter | :modifier_letter
     | :other_letter | :decimal_number | :letter_number | :other_number
+}
+
+// As a claim on the type, this would stop an importer from proving `must not panic`, since it calls
+// into `unicode`. So the claims that need it have it as a condition.
+pub spec fn FamilyIndex.is_sound(self) -> Bool {
+  every name: Text { @positions.get(name) == family_of(name, @families) }
 }
