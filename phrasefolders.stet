@@ -14,8 +14,8 @@ import ./src/folders { Draft }
 import ./src/matches
 import ./src/phrases { Phrase }
 import ./src/rules {
-  are_distinct, is_ascending, is_filed, is_quoted, is_ranked, leaves_none_out, lists, members_fit,
-  says_something, share_no_word,
+  are_distinct, is_ascending, is_exact, is_filed, is_in_bounds, is_quoted, is_ranked,
+  is_reading_order, leaves_none_out, lists, members_fit, says_something, share_no_word,
 }
 import ./src/shared_words
 import ./src/suffix_tree
@@ -136,11 +136,45 @@ pub fn group_with_matches(
   options: Options = Options {},
   families: [List<Text>] = [],
 ) -> MatchedGrouping {
-  selection = select(results, query, filler, options, families)
-  MatchedGrouping {
-    grouping: selection.grouping(results.size),
-    matches: selection.drafts.map(draft => matches.of_members(draft, selection.shared)),
+  claim never panics
+  claim terminates
+  claim result.grouping == group(results, query, filler, options, families)
+
+  // Each member of each folder has one match.
+  claim result.matches.size == result.grouping.folders.size
+  claim every i, folder in result.grouping.folders {
+    result.matches[i].size == folder.members.size
+      and every j, found in result.matches[i] { found.member == folder.members[j] }
   }
+
+  // That has the first of the folder's phrases that the member contains, and just the places where
+  // it begins, of which there's at least one.
+  claim every i, folder in result.grouping.folders {
+    every found in result.matches[i] {
+      found.member < results.size
+        and is_exact(found, results[found.member], folder.phrases, families)
+        and is_reading_order(found.places)
+    }
+  }
+
+  // A page that marks the matched words never runs past the end of a sentence.
+  claim every i, folder in result.grouping.folders {
+    i < result.matches.size
+      and every found in result.matches[i] { is_in_bounds(found, folder, results) }
+  }
+
+  selection = select(results, query, filler, options, families)
+  all = selection.drafts.map(draft => matches.of_members(draft, selection.shared))
+  prove every i, draft in selection.drafts {
+    every found in all[i] {
+      found.member < results.size
+        and is_exact(found, results[found.member], draft.folder.phrases, families)
+    }
+  } by {
+    matches.sound_match_is_exact(found, draft, selection.shared, results, families)
+  }
+
+  MatchedGrouping { grouping: selection.grouping(results.size), matches: all }
 }
 
 fn select(
@@ -151,6 +185,8 @@ fn select(
   families: [List<Text>],
 ) -> Selection {
   claim every draft in result.drafts { draft.is_sound(result.shared) }
+  claim every draft in result.drafts { draft.is_named(result.shared, results, families) }
+  claim every phrase in result.shared { suffix_tree.is_in_order(phrase.places) }
   claim every draft in result.drafts {
     members_fit(draft.folder, results, families)
       and leaves_none_out(draft.folder, results, families)

@@ -6,7 +6,8 @@ import ./clusters { Cluster }
 import ./corpus { Corpus, Place, SearchResult, TermId }
 import ./phrases { Phrase, max_weight }
 import ./rules {
-  contains, contains_any, is_ascending, is_quoted, key_of, leaves_none_out, matches_at, members_fit,
+  begins_at, contains, contains_any, is_ascending, is_quoted, key_of, leaves_none_out, matches_at,
+  members_fit,
 }
 
 pub data Folder {
@@ -58,6 +59,8 @@ pub fn from_cluster(
     every name in result.folder.phrases { is_quoted(name, results) and has_content(name, corpus) }
   }
 
+  claim if corpus.stands_for(results) { result.is_named(phrases, results, corpus.families) }
+
   claim every name in result.folder.phrases {
     any phrase in phrases { name.size == phrase.words.size }
   }
@@ -96,6 +99,10 @@ pub fn from_cluster(
       if corpus.stands_for(results) and contains_any(item, names, corpus.families) {
         members.has(position)
       }
+    }
+
+    invariant every i, at in listed {
+      if corpus.stands_for(results) { is_name_of(names[i], phrases[at], results, corpus.families) }
     }
 
     phrase = phrases[rank]
@@ -158,6 +165,33 @@ pub spec fn Draft.is_sound(self, phrases: [Phrase]) -> Bool {
     and every member in @folder.members { has_place(member, @ranks, phrases) }
 }
 
+pub spec fn Draft.is_named(
+  self,
+  phrases: [Phrase],
+  results: [SearchResult],
+  families: [List<Text>],
+) -> Bool {
+  @ranks.size == @folder.phrases.size and every i, rank in @ranks {
+    rank < phrases.size and is_name_of(@folder.phrases[i], phrases[rank], results, families)
+  }
+}
+
+// Whether the phrase's places are just those where the results have these words, in some form.
+pub spec fn is_name_of(
+  name: [Text],
+  phrase: Phrase,
+  results: [SearchResult],
+  families: [List<Text>],
+) -> Bool {
+  opaque
+
+  every place: Place {
+    phrase.places.has(place)
+      == (place.owner < results.size
+        and begins_at(results[place.owner], place.sentence, place.start, name, families))
+  }
+}
+
 pub spec fn has_place(member: Int, ranks: [Size], phrases: [Phrase]) -> Bool {
   any rank in ranks {
     rank < phrases.size and any place in phrases[rank].places { place.owner == member }
@@ -195,6 +229,7 @@ proof fn spelling_names_phrase(
   require corpus.stands_for(results) and phrase.is_sound(corpus)
   require any place in phrase.places { is_written_at(results, place, phrase.words.size, name) }
   claim is_quoted(name, results) and has_content(name, corpus)
+  claim is_name_of(name, phrase, results, corpus.families)
   claim every owner in phrase.owners {
     owner < results.size and contains(results[owner], name, corpus.families)
   }
@@ -206,6 +241,22 @@ proof fn spelling_names_phrase(
   source = phrase.places.first_where(
     place => is_written_at(results, place, phrase.words.size, name)
   ) else return
+
+  prove every place: Place {
+    if place.owner < results.size
+        and begins_at(results[place.owner], place.sentence, place.start, name, corpus.families) {
+      phrase.places.has(place)
+    }
+  } by {
+    match_has_same_terms(name, phrase.words, source, place, corpus, results)
+  }
+
+  prove every place in phrase.places {
+    place.owner < results.size
+      and begins_at(results[place.owner], place.sentence, place.start, name, corpus.families)
+  } by {
+    same_terms_match(name, phrase.words, source, place, corpus, results)
+  }
 
   prove every place in phrase.places {
     place.owner < results.size and contains(results[place.owner], name, corpus.families)
@@ -267,6 +318,7 @@ proof fn same_terms_match(
     is_written_at(results, source, words.size, name)
   require phrases.is_at(corpus, words, source), phrases.is_at(corpus, words, place)
   claim place.owner < results.size and contains(results[place.owner], name, corpus.families)
+  claim begins_at(results[place.owner], place.sentence, place.start, name, corpus.families)
 
   match_is_contained(results[place.owner], place.sentence, place.start, name, corpus.families)
 }
@@ -279,9 +331,6 @@ proof fn match_is_contained(
   families: [List<Text>],
 ) {
   require sentence < item.sentences.size, name.size > 0
-
-  // All text is this short, but a program that imports the package has to be told so here.
-  require every word in name { word.size <= Size.max_items() }
   require matches_at(item.sentences[sentence], start, name, families)
   claim contains(item, name, families)
 }

@@ -1,9 +1,10 @@
-// The terms in which `group` states its claims. They're never compiled.
+// The terms in which `group` and `group_with_matches` state their claims. They're never compiled.
 
 import unicode
 
 import ./corpus { SearchResult }
 import ./folders { Folder }
+import ./matches { Match, WordPlace }
 import ./word_keys { WordKey }
 
 pub spec fn lists(positions: [Size], position: Int) -> Bool {
@@ -85,6 +86,53 @@ pub spec fn matches_at(
   }
 }
 
+// Whether the match has the first of these phrases that the result contains, and each place where
+// that begins, and no other place.
+pub spec fn is_exact(
+  found: Match,
+  item: SearchResult,
+  phrases: [List<Text>],
+  families: [List<Text>],
+) -> Bool {
+  found.phrase < phrases.size
+    and found.places.size > 0
+    and (every earlier in 0..found.phrase { not contains(item, phrases[earlier], families) })
+    and every place: WordPlace {
+      found.places.has(place)
+        == begins_at(item, place.sentence, place.word, phrases[found.phrase], families)
+    }
+}
+
+pub spec fn is_in_bounds(found: Match, folder: Folder, results: [SearchResult]) -> Bool {
+  found.member < results.size
+    and found.phrase < folder.phrases.size
+    and every place in found.places {
+      sentences = results[found.member].sentences
+      place.sentence < sentences.size
+        and place.word + folder.phrases[found.phrase].size <= sentences[place.sentence].size
+    }
+}
+
+pub spec fn begins_at(
+  item: SearchResult,
+  sentence: Size,
+  word: Size,
+  phrase: [Text],
+  families: [List<Text>],
+) -> Bool {
+  sentence < item.sentences.size and matches_at(item.sentences[sentence], word, phrase, families)
+}
+
+// Whether the places are in order, with none repeated.
+pub spec fn is_reading_order(places: [WordPlace]) -> Bool {
+  every j, later in places {
+    every i in 0..j {
+      places[i].sentence < later.sentence
+        or (places[i].sentence == later.sentence and places[i].word < later.word)
+    }
+  }
+}
+
 // Whether the phrase was copied, letter for letter, from within one sentence of some result.
 pub spec fn is_quoted(phrase: [Text], results: [SearchResult]) -> Bool {
   any item in results {
@@ -131,6 +179,9 @@ pub spec fn is_only_punctuation(word: Str) -> Bool {
 
 // Two words are forms of the same word if they have the same key.
 pub spec fn key_of(word: Str, families: [List<Text>]) -> WordKey {
+  // Nothing is this long, but a lemma would otherwise have to be told so of each of its words.
+  if word.size > Size.max_items() or families.size > Size.max_items() { return :word("") }
+
   name = unicode.name_key(word)
   if family_of(name, families) is some(position) { :family(position) } else { :word(name) }
 }

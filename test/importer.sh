@@ -30,6 +30,23 @@ pub fn show(results: [SearchResult], query: [Text], filler: [Text], options: phr
 
   for position in grouping.leftovers { Console.print("{results[position].sentences}") }
 }
+
+// The same goes for any families, and for the positions in a match.
+pub fn show_matches(results: [SearchResult], query: [Text], filler: [Text], families: [List<Text>]) {
+  answer = phrasefolders.group_with_matches(results, query, filler, families: families)
+  for i, folder in answer.grouping.folders {
+    Console.print(folder.label())
+    for found in answer.matches[i] {
+      size = folder.phrases[found.phrase].size
+      for place in found.places {
+        sentence = results[found.member].sentences[place.sentence]
+        Console.print("{sentence[place.word..place.word + size]}")
+      }
+    }
+  }
+
+  for position in answer.grouping.leftovers { Console.print("{results[position].sentences}") }
+}
 END
 
 [ "$(stet run src/main.stet)" = "$(readme_block text)" ]
