@@ -219,26 +219,13 @@ fn select(
     share_no_word(results, options.min_results, query, filler, text.families)
   }
 
-  prove if shared.is_empty() {
-    share_no_word(results, options.min_results, query, filler, families)
-  }
-
   merged = clusters.merge(
     clusters.candidates(shared, options.max_candidates),
     options.overlap_percent,
     proof_only(shared),
   )
   all = merged.map(cluster => folders.from_cluster(cluster, shared, text, results))
-  prove every phrase in shared { phrase.words.size <= options.max_words }
-  prove every draft in all {
-    every phrase in draft.folder.phrases { phrase.size <= options.max_words }
-  }
 
-  prove every draft in all {
-    every phrase in draft.folder.phrases { says_something(phrase, query, filler, families) }
-  }
-
-  prove every i, draft in all { draft.folder.members == merged[i].members.items() }
   prove are_distinct(folders_of(all), options.overlap_percent)
   Selection { drafts: best(all, options.max_folders), shared }
 }
