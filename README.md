@@ -58,12 +58,14 @@ The package knows no language, so "mouse" and "mice" are different words unless 
 - If any word of a family is filler, all are. Otherwise, if any is a query word, all are.
 - A word that's listed in several families belongs to the first alone. Punctuation in a family is ignored.
 
+You can pass one list for a whole language. 100,000 words add about 10 ms to a call.
+
 ## Where each result matched
 A page can't highlight "mice" by looking for the label "mouse". `group_with_matches` takes the same arguments as `group`, with or without families, and returns the same `grouping` along with its `matches`:
 
-    MatchedGrouping { grouping, matches } = phrasefolders.group_with_matches(results, query, filler)
+    answer = phrasefolders.group_with_matches(results, query, filler, families: families)
 
-`matches[i]` has a `Match` for each member of `grouping.folders[i]`, in the same order.
+`answer.matches[i]` has a `Match` for each member of `answer.grouping.folders[i]`, in the same order.
 
 | Field | Meaning |
 |-|-|
@@ -81,17 +83,22 @@ demo/main.stet has a small tokenizer and 18 results for "crane", with a few fami
     tmp/demo demo/cranes.txt crane cranes
 
 ## What's proved
-`group` always returns, for any tokens and options. It doesn't panic or loop forever, unless memory runs out. In what it returns:
-- A labeled folder has exactly the results that contain one of its phrases, within one sentence, in any case. It has at least `min_results` of them.
-- Every folder has a phrase. Each phrase has at most `max_words` words, and one of those isn't filler, punctuation or a query word, in any case.
+`group` always returns, for any tokens, options and families. It doesn't panic or loop forever, unless memory runs out. In what it returns:
+- A labeled folder has exactly the results that contain one of its phrases, within one sentence, in any form. It has at least `min_results` of them.
+- Every folder has a phrase. Each phrase has at most `max_words` words, and one of those isn't filler, punctuation or a query word, in any form.
 - No phrase crosses a sentence boundary: each is copied letter for letter from one of the sentences that you passed.
 - `label()` is the whole of a folder's first phrase, with a space between its words.
 - Every result is in a labeled folder or among the leftovers, and never in both. Members and leftovers are in the order of the input, with none repeated.
 - No two folders have mostly the same results. That is, those that they share are never more than `overlap_percent` of each.
 - There are at most `max_folders` folders, in order of their scores.
-- There's at least one folder if `min_results` results share a word that isn't filler, punctuation or a query word, unless `max_folders` or `max_candidates` is 0.
+- There's at least one folder if `min_results` results share a word, in any form, that isn't filler, punctuation or a query word, unless `max_folders` or `max_candidates` is 0.
 
-The claims are on `group` and `Folder.label`, and src/rules.stet defines their terms. They take Stet's own libraries on trust. "In any case" means as compared by `unicode.name_key`, and punctuation is a token whose key has no letter or numeral. A word is whatever you pass as one, so "the crane" as a single token isn't filler.
+`group_with_matches` always returns too, with the same grouping as `group`. In its matches:
+- Each member of each folder has one, for the first of the folder's phrases that it contains in any form.
+- That has at least one place. Its places are exactly those where the result has that phrase, in any form, within one sentence. They're in reading order, with none repeated.
+- Marking the phrase's words from a place never runs past the end of that sentence.
+
+The claims are on `group`, `group_with_matches` and `Folder.label`, and src/rules.stet defines their terms. They take Stet's own libraries on trust. Two tokens are forms of one word if they're equal by `unicode.name_key`, which ignores case, or if the first family that lists each is the same. Punctuation is a token whose key has no letter or numeral, and it has no family. A word is whatever you pass as one, so "the crane" as a single token isn't filler.
 
 ## What's only tested
 One poor folder would satisfy those claims, so that the right ones are found is only tested. That covers:
@@ -99,10 +106,11 @@ One poor folder would satisfy those claims, so that the right ones are found is 
 - the scores, the order of a folder's phrases, and which spelling is shown
 - which phrases merge, and that those which aren't alike stay apart
 - that the phrases and folders kept under `max_candidates` and `max_folders` are the best ones
+- that swapping a word for another of its family changes only spelling, and that the order within a family changes nothing
 
-tests/model.tests compares all of this with a plain version that has no tree, on generated searches of up to 299 results. Examples cover the defaults in the table above, and deep and wide trees. test/large.stet checks the answers for 50,000 results. It prints its times, but nothing checks speed or memory.
+tests/model.tests tries such swaps, and compares the rest with a plain version that has no tree, on generated searches of up to 299 results, with and without families. Examples cover the defaults in the table above, and deep and wide trees. test/large.stet checks the answers for 50,000 results, and for families of 100,000 words. It prints its times, but nothing checks speed or memory.
 
-test/importer.sh runs the example above in a new project, and checks that a program which says `must not panic` can use the package. The demo's tokenizer is only tested.
+test/importer.sh runs the first example above in a new project, and checks that a program which says `must not panic` can use the package, matches included. The demo's tokenizer and its marks are only tested.
 
 ## What's checked at run time
 `label()` panics on a folder with no phrases. `group` never returns one, so that only concerns a folder that you build or edit yourself.
