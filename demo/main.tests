@@ -52,15 +52,20 @@ test "each word of overlapping matches is marked once, and the same word elsewhe
 
 test "a mark goes around the word that the tokenizer has there, and changes nothing else" (
   pieces: [Text],
+  choice: u16,
 ) {
   line = pieces.join(each(" ", ".", ", , ", "”")).replace("[", "(").replace("]", ")")
+  var all = List<(WordPlace, Text)>()
   for sentence, tokens in tokenize(line).sentences {
-    for word, token in tokens {
-      output = marked(line, Set.of([WordPlace { sentence, word }]))
-      expect output.contains("[{token}]")
-      expect output.replace("[", "").replace("]", "") == line
-    }
+    for word, token in tokens { all.push((WordPlace { sentence, word }, token)) }
   }
+
+  if all.is_empty() { return }
+
+  (place, chosen) = all[Int(choice) % all.size]
+  output = marked(line, Set.of([place]))
+  expect output.contains("[{chosen}]")
+  expect output.replace("[", "").replace("]", "") == line
 }
 
 // Returns the titles of the folders for a page of results.
