@@ -1,17 +1,19 @@
 # Notes
 
 ## Open questions about the spec
-None.
+- **May a short label be only the query?** Dropping words until "crane operator training" fits a width of 12 leaves "crane", but SPEC.md says that no label consists only of filler or query words. That rule is kept: such a label is cut after its first content word, so it's "crane operator", though that's too wide. The other choices are to exempt short labels from the rule, or to drop words from the front as well, giving "operator".
 
 ## Rules that must always hold
 1. Every result in a labeled folder contains at least one of that folder's phrases, in some form.
-2. No label consists only of filler or query words, in any of their forms.
+2. No label, full or short, consists only of filler or query words, in any of their forms.
 3. No label crosses a sentence boundary: each is copied letter for letter from one sentence.
 4. No result is lost: each is in a labeled folder or else among the leftovers, and never in both.
 5. I'm never shown two folders with mostly the same results.
 6. I get no more folders than I asked for, and the best come first.
 7. Swapping any word of the results, the query or the filler for another of its family changes nothing but how phrases are spelled.
 8. Every member has at least one place, and each place holds the phrase that the member is there for, in some form, within one sentence.
+9. Asking for short labels changes no folder, phrase, score, member, match or leftover.
+10. A short label is never empty, and never has part of a word.
 
 ## Other rules that a user would notice
 - The words of a family count as one word wherever words are compared, in any case. A result with several forms counts once.
@@ -32,3 +34,7 @@ None.
 - A phrase is spelled as the results most often write the whole of it, and on a tie as they first do.
 - A small folder that lies inside a much larger one is kept. So is a folder that holds every result.
 - Members and leftovers are in the order of the input. The leftovers may be empty, and don't count toward `max_folders`.
+- A label's length is its number of code points, with the spaces between its words. So a combining accent counts as one more, and a wide character as just one.
+- A label that fits the width is its own short label. Any other loses words from its end until it fits, and then any filler or punctuation that's left at its end. Nothing is added.
+- A short label always reaches to the label's first content word, and only for that is it ever wider than the width. A token with a space in it is one word, and isn't cut.
+- Two folders may have the same short label.
