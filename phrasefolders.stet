@@ -11,6 +11,7 @@ import bitset { BitSet }
 import ./src/clusters
 import ./src/corpus
 import ./src/folders { Draft }
+import ./src/labels
 import ./src/matches
 import ./src/phrases { Phrase }
 import ./src/rules {
@@ -19,6 +20,7 @@ import ./src/rules {
 }
 import ./src/shared_words
 import ./src/suffix_tree
+import ./src/word_keys { FamilyIndex }
 
 pub type SearchResult = corpus.SearchResult
 pub type Folder = folders.Folder
@@ -175,6 +177,32 @@ pub fn group_with_matches(
   }
 
   MatchedGrouping { grouping: selection.grouping(results.size), matches: all }
+}
+
+// Returns a short label for each of the grouping's folders, in their order. Pass the query, filler
+// and families that the grouping was made with.
+//
+// A label of more than `width` code points loses words from its end until it fits, and then any
+// filler that's left there. It always keeps its first word that isn't filler or a query word, even
+// if that leaves it too wide.
+pub fn short_labels(
+  grouping: Grouping,
+  query: [Text],
+  filler: [Text],
+  width: Size,
+  families: [List<Text>] = [],
+) -> List<Text> {
+  // This is proved of the folders that `group` returns.
+  require every folder in grouping.folders { folder.phrases.size > 0 }
+
+  index = FamilyIndex.new(families)
+  query_keys = corpus.keys_of(query, index)
+  filler_keys = corpus.keys_of(filler, index)
+  grouping.folders.map(folder => {
+    words = folder.phrases[0]
+    roles = words.map(word => corpus.role_of(index.key(word), query_keys, filler_keys))
+    words[..labels.count_kept(words, roles, width)].join(" ")
+  })
 }
 
 fn select(

@@ -74,7 +74,7 @@ pub fn Corpus.role(self, id: TermId) -> Role {
   @terms[id].role
 }
 
-fn keys_of(words: [Text], index: FamilyIndex) -> Set<WordKey> {
+pub fn keys_of(words: [Text], index: FamilyIndex) -> Set<WordKey> {
   claim if index.is_sound() {
     every key: WordKey { result.has(key) == is_key_of(key, words, index.families) }
   }
@@ -125,7 +125,7 @@ fn Vocabulary.number(edit self, word: Str, index: FamilyIndex) -> TermId {
 
 // Filler is tested first, so that the query "how to fold a crane" doesn't lead to labels that begin
 // with "a".
-fn role_of(key: WordKey, query: Set<WordKey>, filler: Set<WordKey>) -> Role {
+pub fn role_of(key: WordKey, query: Set<WordKey>, filler: Set<WordKey>) -> Role {
   if filler.has(key) or (key is :word(name) and is_punctuation(name)) { return :filler }
   if query.has(key) { :query } else { :content }
 }
