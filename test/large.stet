@@ -1,6 +1,6 @@
 // Groups far more results than a search would return, and prints how long that took.
 
-import phrasefolders { Grouping, MatchedGrouping, SearchResult, WordPlace }
+import phrasefolders { Folder, Grouping, MatchedGrouping, SearchResult, WordPlace }
 import random
 
 const result_count = 50_000
@@ -46,9 +46,13 @@ fn handles_a_copied_book() -> Bool {
   folder.label() == "word0 word1 word2 word3 word4" and folder.members == [0, 1]
 }
 
-// The families are a whole language's: 100,000 words, in pairs such as "word7" and "Wörd7s".
+// 100,000 words, in pairs such as "word7" and "Wörd7s".
+fn whole_language() -> List<List<Text>> {
+  List.filled_by(50_000, index => words("word{index} Wörd{index}s"))
+}
+
 fn timed_with_matches(name: Str, results: [SearchResult]) -> MatchedGrouping {
-  families = List.filled_by(50_000, index => words("word{index} Wörd{index}s"))
+  families = whole_language()
   start = Clock.monotonic()
   answer = phrasefolders.group_with_matches(results, ["crane"], ["the"], families: families)
   Console.print("{name}: {Clock.monotonic() - start}")
@@ -73,15 +77,28 @@ fn gives_every_overlapping_place() -> Bool {
     and matches.all(found => found.phrase == 0 and found.places == places)
 }
 
+// Each label is a million words long, and the width ends in the run of filler that's most of it.
+fn shortens_huge_labels() -> Bool {
+  label = words("crane word7 " + "Wörd0s ".repeat(1_000_000) + "word8")
+  folder = Folder { phrases: [label], members: [0, 1], score: 10 }
+  grouping = Grouping { folders: List.filled(3, folder), leftovers: [] }
+  families = whole_language()
+  start = Clock.monotonic()
+  shortened = phrasefolders.short_labels(grouping, ["crane"], ["word0"], 7_000_000, families)
+  Console.print("three huge labels, shortened: {Clock.monotonic() - start}")
+  shortened == ["crane word7", "crane word7", "crane word7"]
+}
+
 fn main() -> u8 {
   if finds_topics_in_noise()
       and handles_one_repeated_word()
       and handles_a_copied_book()
       and finds_the_last_family()
-      and gives_every_overlapping_place() {
+      and gives_every_overlapping_place()
+      and shortens_huge_labels() {
     return 0
   }
 
-  Log.line("the last of those was grouped wrongly")
+  Log.line("the last of those got the wrong answer")
   1
 }

@@ -179,12 +179,33 @@ fn plain_matches(folder: Folder, results: [SearchResult], language: Language) ->
   })
 }
 
+fn plain_short_label(label: [Text], width: Size, language: Language) -> Text {
+  var kept = copy label
+  while kept.size > 1 and kept.join(" ").char_count() > width { _ = kept.pop() }
+  if kept.size == label.size { return label.join(" ") }
+
+  while kept.size > 1 and language.is_filler(language.head(kept[kept.size - 1])) { _ = kept.pop() }
+
+  // No label may consist only of filler or query words.
+  while not language.plain(kept).any(word => language.is_content(word)) {
+    kept.push(label[kept.size])
+  }
+
+  kept.join(" ")
+}
+
 fn expect_plain_answers(results: [SearchResult], options: Options, language: Language) {
   grouping = plain_grouping(results, options, language)
   matches = grouping.folders.map(folder => plain_matches(folder, results, language))
   expect phrasefolders.group(results, query, filler, options, language.families) == grouping
   expect phrasefolders.group_with_matches(results, query, filler, options, language.families)
     == MatchedGrouping { grouping, matches }
+
+  longest = grouping.folders.map(folder => folder.label().size).max() else 0
+  for width in 0..=longest + 1 {
+    expect phrasefolders.short_labels(grouping, query, filler, width, language.families)
+      == grouping.folders.map(folder => plain_short_label(folder.phrases[0], width, language))
+  }
 }
 
 // Makes up to 15 results, of which some copy a sentence from an earlier one.
@@ -361,5 +382,23 @@ test "takes any tokens and any options, and loses no result" (
   Grouping { folders, leftovers } = phrasefolders.group(twice, searched, skipped, options, families)
   for index in 0..twice.size {
     expect leftovers.has(index) != folders.any(folder => folder.members.has(index))
+  }
+}
+
+test "whatever the tokens, a short label is the first words of its label, and isn't empty" (
+  sentence: [Text],
+  searched: [Text],
+  skipped: [Text],
+  width: Size,
+  families: [List<Text>],
+) {
+  twice = List.filled(2, SearchResult { sentences: [sentence] })
+  grouping = phrasefolders.group(twice, searched, skipped, families: families)
+  shortened = phrasefolders.short_labels(grouping, searched, skipped, width, families)
+  expect shortened.size == grouping.folders.size
+  for index, folder in grouping.folders {
+    label = folder.phrases[0]
+    expect not shortened[index].is_blank()
+    expect List.filled_by(label.size, last => label[..last + 1].join(" ")).has(shortened[index])
   }
 }
