@@ -15,8 +15,9 @@ import ./src/labels
 import ./src/matches
 import ./src/phrases { Phrase }
 import ./src/rules {
-  are_distinct, is_ascending, is_exact, is_filed, is_in_bounds, is_quoted, is_ranked,
-  is_reading_order, leaves_none_out, lists, members_fit, says_something, share_no_word,
+  are_distinct, is_ascending, is_best_cut, is_content, is_filler, key_of, is_exact, is_filed,
+  is_in_bounds, is_quoted, is_ranked, is_reading_order, leaves_none_out, length_of, lists,
+  members_fit, says_something, share_no_word,
 }
 import ./src/shared_words
 import ./src/suffix_tree
@@ -195,13 +196,53 @@ pub fn short_labels(
   // This is proved of the folders that `group` returns.
   require every folder in grouping.folders { folder.phrases.size > 0 }
 
+  claim never panics
+  claim terminates
+  claim result.size == grouping.folders.size
+
+  // A label that fits is its own short label.
+  claim every i, folder in grouping.folders {
+    if length_of(folder.phrases[0]) <= width { result[i] == folder.phrases[0].join(" ") }
+  }
+
+  // A short label is the first words of its label, each of them whole, and never just filler or
+  // query words. `group` claims that each of its labels says something.
+  claim every i, folder in grouping.folders {
+    label = folder.phrases[0]
+    if says_something(label, query, filler, families) {
+      any count in 1..=label.size {
+        result[i] == label[..count].join(" ")
+          and says_something(label[..count], query, filler, families)
+          and (length_of(label) <= width
+            or is_best_cut(label, count, width, query, filler, families))
+      }
+    }
+  }
+
+  // It's never empty.
+  claim every i, folder in grouping.folders {
+    if says_something(folder.phrases[0], query, filler, families) { result[i].size > 0 }
+  }
+
   index = FamilyIndex.new(families)
   query_keys = corpus.keys_of(query, index)
   filler_keys = corpus.keys_of(filler, index)
   grouping.folders.map(folder => {
     words = folder.phrases[0]
     roles = words.map(word => corpus.role_of(index.key(word), query_keys, filler_keys))
-    words[..labels.count_kept(words, roles, width)].join(" ")
+    kept = labels.count_kept(words, roles, width)
+    prove every at, word in words {
+      (roles[at] == :filler) == is_filler(key_of(word, families), filler, families)
+        and (roles[at] == :content) == is_content(key_of(word, families), query, filler, families)
+    }
+
+    prove says_something(words, query, filler, families) == roles.has(:content)
+    prove if roles.has(:content) {
+      says_something(words[..kept], query, filler, families)
+        and (length_of(words) <= width or is_best_cut(words, kept, width, query, filler, families))
+    }
+
+    words[..kept].join(" ")
   })
 }
 

@@ -1,4 +1,5 @@
-// The terms in which `group` and `group_with_matches` state their claims. They're never compiled.
+// The terms in which the functions in phrasefolders.stet state their claims. They're never
+// compiled.
 
 import unicode
 
@@ -163,6 +164,33 @@ pub spec fn is_content(
   not (key is :word(name) and is_only_punctuation(name))
     and not is_key_of(key, query, families)
     and not is_key_of(key, filler, families)
+}
+
+pub spec fn is_filler(key: WordKey, filler: [Text], families: [List<Text>]) -> Bool {
+  (key is :word(name) and is_only_punctuation(name)) or is_key_of(key, filler, families)
+}
+
+// The number of code points in these words, with a space between them.
+pub spec fn length_of(words: [Text]) -> Int { words.join(" ").char_count() }
+
+// Whether a label's first `count` words are the most that fit and don't end in filler, or else, if
+// those would say nothing, the fewest that say something.
+pub spec fn is_best_cut(
+  label: [Text],
+  count: Int,
+  width: Int,
+  query: [Text],
+  filler: [Text],
+  families: [List<Text>],
+) -> Bool {
+  1 <= count <= label.size
+    and not is_filler(key_of(label[count - 1], families), filler, families)
+    and (length_of(label[..count]) <= width
+      or not says_something(label[..count - 1], query, filler, families))
+    and every later in count..label.size {
+      length_of(label[..later + 1]) > width
+        or is_filler(key_of(label[later], families), filler, families)
+    }
 }
 
 // This lists what may be passed over without being listed as filler, where the code lists what
