@@ -1,7 +1,6 @@
 #!/bin/sh
-# Adds the package to a new project, and uses it there as README.md says to, in a program that has
-# to prove that it can't panic. An importer proves again what it relies on, so the package's own
-# proofs can pass while these fail.
+# Adds the package to a new project, and uses it there as README.md says to, in a program that says
+# it must not panic. With --prove, which slow/importer_proof.sh passes, it also proves that.
 set -eu
 
 package=$PWD
@@ -47,7 +46,26 @@ pub fn show_matches(results: [SearchResult], query: [Text], filler: [Text], fami
 
   for position in answer.grouping.leftovers { Console.print("{results[position].sentences}") }
 }
+
+// And for any width, with matches or without.
+pub fn show_sidebar(
+  results: [SearchResult],
+  query: [Text],
+  filler: [Text],
+  families: [List<Text>],
+  width: Size,
+) {
+  grouping = phrasefolders.group(results, query, filler)
+  // allow(slow-guard): there are only a few folders
+  short = phrasefolders.short_labels(grouping, query, filler, width)
+  for i, folder in grouping.folders { Console.print("{short[i]} ({folder.label()})") }
+
+  answer = phrasefolders.group_with_matches(results, query, filler, families: families)
+  // allow(slow-guard): there are only a few folders
+  matched = phrasefolders.short_labels(answer.grouping, query, filler, width, families)
+  for i, found in answer.matches { Console.print("{matched[i]}: {found.size}") }
+}
 END
 
 [ "$(stet run src/main.stet)" = "$(readme_block text)" ]
-stet prove
+if [ "${1:-}" = --prove ]; then stet prove; fi
