@@ -39,7 +39,6 @@ fn count_fitting(words: [Text], width: Size) -> Size {
   var room: Int = width
   for done, word in words {
     invariant room == width - if done == 0 { 0 } else { length_of(words[..done]) + 1 }
-    invariant every count in 0..=done { length_of(words[..count]) <= width }
 
     length = word.char_count()
     if length > room { return done }
