@@ -75,6 +75,23 @@ A page can't highlight "mice" by looking for the label "mouse". `group_with_matc
 
 A place has a `sentence` and a `word`, counted from 0 in what you passed. From there, the match is `folder.phrases[phrase].size` words long.
 
+## Short labels
+For a narrow sidebar, `short_labels` returns a short label for each folder, in the same order. Give it the query and filler that you grouped with, and a width of 0 or more:
+
+    // allow(slow-guard): there are only a few folders
+    short = phrasefolders.short_labels(grouping, query, filler, width: 20)
+    for i, folder in grouping.folders {
+      Console.print("{short[i]} (in full: {folder.label()})")
+    }
+
+If you grouped with families, pass them here too, as `families: families`. With matches, pass `answer.grouping`. The grouping is only read, so you can ask again for another width. The comment silences a warning that the call goes through the folders to check that each has a phrase.
+
+- Length is in Unicode code points, counting the spaces between words. A label that fits is its own short label.
+- Any other loses words from its end until it fits, and then any filler or punctuation that's left there. At a width of 11, "Fold a paper crane" becomes "Fold".
+- The first word that isn't filler, punctuation or a query word always stays, with any words before it, even if that's too wide. So "endangered species" is never less than "endangered", and in a search for "crane", "crane operator training" is never less than "crane operator".
+- Nothing is added, not even an ellipsis. A label was shortened if `short[i] != folder.label()`.
+- Two folders may get the same short label.
+
 ## The demo
 demo/main.stet has a small tokenizer and 18 results for "crane", with a few families for their words. It puts brackets around the words that matched. It can also group the lines of a file, without families.
 
@@ -98,7 +115,12 @@ demo/main.stet has a small tokenizer and 18 results for "crane", with a few fami
 - That has at least one place. Its places are exactly those where the result has that phrase, in any form, within one sentence. They're in reading order, with none repeated.
 - Marking the phrase's words from a place never runs past the end of that sentence.
 
-The claims are on `group`, `group_with_matches` and `Folder.label`, and src/rules.stet defines their terms. They take Stet's own libraries on trust. Two tokens are forms of one word if they're equal by `unicode.name_key`, which ignores case, or if the first family that lists each is the same. Punctuation is a token whose key has no letter or numeral, and it has no family. A word is whatever you pass as one, so "the crane" as a single token isn't filler.
+`short_labels` always returns too, and can't change the grouping. Given one from `group`, with the same query, filler and families:
+- Each folder has a short label, and a label that fits the width is its own.
+- A short label is the first words of its label, each of them whole, with nothing added. It's never empty, and has a word that isn't filler, punctuation or a query word, in any form.
+- A label that doesn't fit is cut to the most words that fit and don't end in filler or punctuation. If that would leave nothing, or only filler and query words, it's cut just after its first other word. Only then is a short label too wide.
+
+The claims are on `group`, `group_with_matches`, `short_labels` and `Folder.label`, and src/rules.stet defines their terms. They take Stet's own libraries on trust. Two tokens are forms of one word if they're equal by `unicode.name_key`, which ignores case, or if the first family that lists each is the same. Punctuation is a token whose key has no letter or numeral, and it has no family. A word is whatever you pass as one, so "the crane" as a single token isn't filler.
 
 ## What's only tested
 One poor folder would satisfy those claims, so that the right ones are found is only tested. That covers:
@@ -108,11 +130,13 @@ One poor folder would satisfy those claims, so that the right ones are found is 
 - that the phrases and folders kept under `max_candidates` and `max_folders` are the best ones
 - that swapping a word for another of its family changes only spelling, and that the order within a family changes nothing
 
-tests/model.tests tries such swaps, and compares the rest with a plain version that has no tree, on generated searches of up to 299 results, with and without families. Examples cover the defaults in the table above, and deep and wide trees. test/large.stet checks the answers for 50,000 results, and for families of 100,000 words. It prints its times, but nothing checks speed or memory.
+tests/model.tests tries such swaps, and compares the rest with a plain version that has no tree, on generated searches of up to 299 results, with and without families. It compares their short labels too, at every width. Examples cover the defaults in the table above, and deep and wide trees. test/large.stet checks the answers for 50,000 results, for families of 100,000 words, and for shortening labels of a million words. It prints its times, but nothing checks speed or memory.
 
-test/importer.sh runs the first example above in a new project, and checks that a program which says `must not panic` can use the package, matches included. The demo's tokenizer and its marks are only tested.
+test/importer.sh runs the first example above in a new project. slow/importer_proof.sh proves that a program which says `must not panic` can use the package, matches and short labels included. It takes over a minute, so the gate doesn't run it. The demo's tokenizer and its marks are only tested.
 
 ## What's checked at run time
-`label()` panics on a folder with no phrases. `group` never returns one, so that only concerns a folder that you build or edit yourself.
+`label()` and `short_labels` panic on a folder with no phrases. `group` never returns one, so that only concerns a folder that you build or edit yourself.
+
+Nothing checks that `short_labels` is given the same query, filler and families as `group` was. It goes by those that it's given, and keeps a label whole if they leave it with only filler and query words.
 
 Building `Options` with a number outside its range panics, so check one that comes from outside, as in `phrasefolders.ResultCount.of(n)`.
