@@ -100,37 +100,41 @@ demo/main.stet has a small tokenizer and 18 results for "crane", with a few fami
     tmp/demo demo/cranes.txt crane cranes
 
 ## What's proved
+Here a *content word* is one that isn't filler, punctuation or a query word, in any form.
+
 `group` always returns, for any tokens, options and families. It doesn't panic or loop forever, unless memory runs out. In what it returns:
 - A labeled folder has exactly the results that contain one of its phrases, within one sentence, in any form. It has at least `min_results` of them.
-- Every folder has a phrase. Each phrase has at most `max_words` words, and one of those isn't filler, punctuation or a query word, in any form.
+- Every folder has a phrase. Each phrase has at most `max_words` words, and at least one is a content word.
 - No phrase crosses a sentence boundary: each is copied letter for letter from one of the sentences that you passed.
 - `label()` is the whole of a folder's first phrase, with a space between its words.
 - Every result is in a labeled folder or among the leftovers, and never in both. Members and leftovers are in the order of the input, with none repeated.
-- No two folders have mostly the same results. That is, those that they share are never more than `overlap_percent` of each.
+- No two folders have mostly the same results: those that they share are at most `overlap_percent` of the larger folder. So a small folder can lie wholly inside a large one.
 - There are at most `max_folders` folders, in order of their scores.
-- There's at least one folder if `min_results` results share a word, in any form, that isn't filler, punctuation or a query word, unless `max_folders` or `max_candidates` is 0.
+- There's at least one folder if `min_results` results share a content word, unless `max_folders` or `max_candidates` is 0.
 
 `group_with_matches` always returns too, with the same grouping as `group`. In its matches:
-- Each member of each folder has one, for the first of the folder's phrases that it contains in any form.
-- That has at least one place. Its places are exactly those where the result has that phrase, in any form, within one sentence. They're in reading order, with none repeated.
+- Each member of each folder has one match, for the first of the folder's phrases that it contains in any form.
+- A match has at least one place. Its places are exactly those where the result has that phrase, in any form, within one sentence. They're in reading order, with none repeated.
 - Marking the phrase's words from a place never runs past the end of that sentence.
 
-`short_labels` always returns too, and can't change the grouping. Given one from `group`, with the same query, filler and families:
+`short_labels` can't change the grouping. Given one from `group`, with the same query, filler and families, it always returns, and:
 - Each folder has a short label, and a label that fits the width is its own.
-- A short label is the first words of its label, each of them whole, with nothing added. It's never empty, and has a word that isn't filler, punctuation or a query word, in any form.
-- A label that doesn't fit is cut to the most words that fit and don't end in filler or punctuation. If that would leave nothing, or only filler and query words, it's cut just after its first other word. Only then is a short label too wide.
+- A short label is the first words of its label, each of them whole, with nothing added. It's never empty, and has a content word.
+- A label that doesn't fit is cut to the most words that fit and don't end in filler or punctuation. If that would leave no content word, it's cut just after its first content word instead. Only then is a short label too wide.
 
-The claims are on `group`, `group_with_matches`, `short_labels` and `Folder.label`, and src/rules.stet defines their terms. They take Stet's own libraries on trust. Two tokens are forms of one word if they're equal by `unicode.name_key`, which ignores case, or if the first family that lists each is the same. Punctuation is a token whose key has no letter or numeral, and it has no family. A word is whatever you pass as one, so "the crane" as a single token isn't filler.
+The claims are on `group`, `group_with_matches`, `short_labels` and `Folder.label`, and src/rules.stet defines their terms. They take Stet's own libraries on trust. Two tokens are forms of one word if they're equal by `unicode.name_key`, or if the first family that lists each is the same. That key ignores case, spaces at either end, and whether an accented letter is one code point or two. Punctuation is a token whose key has no letter or numeral, and it has no family. A word is whatever you pass as one, so "the crane" as a single token isn't filler.
 
 ## What's only tested
-One poor folder would satisfy those claims, so that the right ones are found is only tested. That covers:
+The claims don't say that the folders are good ones: a single poor folder would satisfy them. These are only tested:
 - finding every shared phrase, and keeping filler off its ends
 - the scores, the order of a folder's phrases, and which spelling is shown
-- which phrases merge, and that those which aren't alike stay apart
+- which phrases merge
 - that the phrases and folders kept under `max_candidates` and `max_folders` are the best ones
 - that swapping a word for another of its family changes only spelling, and that the order within a family changes nothing
 
-tests/model.tests tries such swaps, and compares the rest with a plain version that has no tree, on generated searches of up to 299 results, with and without families. It compares their short labels too, at every width. Examples cover the defaults in the table above, and deep and wide trees. test/large.stet checks the answers for 50,000 results, for families of 100,000 words, and for shortening labels of a million words. It prints its times, but nothing checks speed or memory.
+Nothing ensures that a folder's phrases are about one topic, or that most of its members have its label. Common words can even join two topics that share no result, which REVIEWS.md reports as a bug.
+
+tests/model.tests tries swapping words within their families, and compares the rest with a plain version that has no tree, on generated searches of up to 299 results, with and without families. It compares their short labels too, at every width. Examples cover the defaults in the table above, and deep and wide trees. test/large.stet checks the answers for 50,000 results, for families of 100,000 words, and for shortening labels of a million words. It prints its times, but nothing checks speed or memory.
 
 test/importer.sh runs the first example above in a new project. slow/importer_proof.sh proves that a program which says `must not panic` can use the package, matches and short labels included. It takes over a minute, so the gate doesn't run it. The demo's tokenizer and its marks are only tested.
 
