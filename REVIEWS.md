@@ -36,3 +36,22 @@ README.md or NOTES.md names each of these, and each could hurt a user.
 - Times grew as README.md says, for 50,000 results, no limit on `max_words`, one repeated word, a copied book, a token of 200,000 accents, and 100,000 Cyrillic words in families.
 - The demo was given an empty file, a missing one, bad UTF-8, CR LF and curly quotes. Its tokenizer doesn't end a sentence at "。", so its labels can cross one. The package leaves that to its caller.
 - test/large.stet, test/importer.sh and slow/importer_proof.sh pass.
+
+## 2027-01-07, at 3d14edf
+This second review looked where the first didn't, and found no new bug. The bug above is still there.
+
+### For the owner to decide
+Each of these could hurt a user. The first five follow the rules in NOTES.md or README.md. The query is crane and the options are the defaults, unless an item says otherwise.
+1. **One topic's subfolders can take every folder.** Take "wading bird 1" to "wading bird 9", twice each, and five results that say "origami". The folders are "wading bird" and nine folders of two results inside it, and all the origami is left over. Ten "origami" results were added to each of 100 searches of 50 real paragraphs. They were left over in 18, and 15 of those showed a folder that lay wholly inside another.
+2. **A folder can lose rank by gaining a member.** Four results of "heavy lifting gear" and two of "heavy lifting" make one folder, with a score of 32. One more "heavy lifting" makes it 28. Beside 15 results of "origami", with `max_folders` at 1, that moves all seven to the leftovers.
+3. **A label can lose the start of a name,** as well as its end. Two results of "The Red Badge of Courage by Stephen Crane", with the filler the, of and by, are labeled "Badge of Courage by Stephen", though "Red Badge of Courage" would fit `max_words`. In a search for new york city public library, "New York City Public Library opening hours" is labeled "York City Public Library opening". That's its short label at width 20 too, with 32 characters.
+4. **A label can look like just the query or filler, or look blank.** Two results get a folder for "crane" followed by the invisible U+200E, for "the" after U+FEFF, for full-width "ｃｒａｎｅ", for "it’s" where the filler has "it's", and for the blank letter U+3164. A soft hyphen inside "origami" stops it from matching. Text from web pages often has such characters, and README.md doesn't tell the caller to clean them.
+5. **The order of the results can change the folders' members.** Reversing it did so in 51 of those 100 searches, and in 6 for the first folder. So a page that sorts by date and groups again may show other folders.
+6. **"0 or more" ends at 2^56.** A `max_folders` of `Int.max_value()`, for no limit, doesn't compile, and the same number read at run time panics as the caller builds its `Options`. The type `Size` says so, but README.md's table gives no upper limit.
+
+### What was tried
+- A separate program imported the package, and changed one thing at a time in 100 searches of Python's help and software licenses. The answers changed only as they should with more `max_folders`, upper case, unused families, unrelated results, up to 128 empty results in front, and every result twice with `min_results` doubled.
+- 16,675 pairs compared each Unicode character with its other cases and its decomposed form. All matched but the Turkish ı and I, which is known.
+- Odd sizes took 6 s at most: 320,000 accents out of order in one token, long tokens that differ only in the middle, 25,000 pairs of copies, 500,000 filler words, one family of 100,000 words, and a copied book after 800,000 empty results. With 2 to 30,000 different words, 50,000 results took up to 1.7 s and 575 MB, close to what README.md says.
+- README.md's calls for families, matches and short labels build and run in a new project, and 64 tasks that shared one input got the same answer. `stet release` passes there and in the package.
+- The demo was given a byte-order mark, a link, a folder, its own output and lines of a million words. Its tokenizer ends a sentence inside a number, so "2.5 tons" and "7.5 tons" share the folder "5 tons". It also takes "#crane" and "crane—the" for content words.
