@@ -1,16 +1,16 @@
 # Notes
 
 ## Open questions about the spec
-- **May a short label be only the query?** Dropping words until "crane operator training" fits a width of 12 leaves "crane", but SPEC.md says that no label consists only of filler or query words. That rule is kept: such a label is cut after its first content word, so it's "crane operator", though that's too wide. The other choices are to exempt short labels from the rule, or to drop words from the front as well, giving "operator".
+None.
 
 ## Rules that must always hold
 1. Every result in a labeled folder contains at least one of that folder's phrases, in some form.
-2. No label, full or short, consists only of filler or query words, in any of their forms.
+2. No label, full or short, consists only of filler or query words, in any of their forms, even if that leaves a short label too wide.
 3. No label crosses a sentence boundary: each is copied letter for letter from one sentence.
 4. No result is lost: each is in a labeled folder or else among the leftovers, and never in both.
 5. I'm never shown two folders with mostly the same results.
 6. I get no more folders than I asked for, and the best come first.
-7. Swapping any word of the results, the query or the filler for another of its family changes nothing but how phrases are spelled.
+7. Swapping any word of the results, the query or the filler for another of its family changes nothing but how phrases are spelled. Where a short label is cut counts as spelling.
 8. Every member has at least one place, and each place holds the phrase that the member is there for, in some form, within one sentence.
 9. Asking for short labels changes no folder, phrase, score, member, match or leftover.
 10. A short label is never empty, and never has part of a word.

@@ -37,15 +37,20 @@ To change a setting, pass a fourth argument such as `phrasefolders.Options { max
 
 | Option | Default | Range | Meaning |
 |-|-|-|-|
-| `max_folders` | 10 | 0 or more | The most labeled folders to return |
-| `max_words` | 5 | 1 or more | The most words in a phrase. A longer one is cut |
-| `min_results` | 2 | 2 or more | How many results have to share a phrase |
+| `max_folders` | 10 | 0 to 2^56 | The most labeled folders to return |
+| `max_words` | 5 | 1 to 2^56 | The most words in a phrase. A longer one is cut |
+| `min_results` | 2 | 2 to 2^56 | How many results have to share a phrase |
 | `overlap_percent` | 50 | 0 to 99 | Two folders merge if the results that they share are more than this much of each |
-| `max_candidates` | 500 | 0 or more | How many of the best phrases are considered. Those in exactly the same results count as one |
+| `max_candidates` | 500 | 0 to 2^56 | How many of the best phrases are considered. Those in exactly the same results count as one |
 
 `max_candidates` applies before merging, so many long near copies of one page can use it up: each of their phrases is in slightly different results, and counts separately. Other topics then end up among the leftovers, even with folders to spare. If that happens, raise `max_candidates`, which makes merging slower, or drop the near copies or shorten them before you pass them.
 
 50,000 results of 31 words each take about 0.8 seconds and 220 MB, or 1.3 seconds and 570 MB if they have few different words. Time and memory grow with the number of words times `max_words`, and merging takes time with the number of results times the square of `max_candidates`.
+
+## Limits
+- A long name can lose either end, since a label has at most `max_words` words. "The Red Badge of Courage by Stephen Crane" may be labeled "Badge of Courage by Stephen".
+- The order of the results can change the folders, since a tie between phrases goes to the earlier one.
+- Each option has a largest value, which the table gives. For no limit, pass 2^56, and not the largest Int.
 
 ## Word families
 The package knows no language, so "mouse" and "mice" are different words unless you pass them as a family:
