@@ -1,0 +1,37 @@
+// Each topic gets a folder of its own.
+
+import phrasefolders { Folder, Grouping, Options }
+
+import /src/samples { results_of, words }
+
+fn grouped(texts: [Str], options: Options = Options {}) -> Grouping {
+  phrasefolders.group(results_of(texts), ["crane"], [], options)
+}
+
+const birds_and_machines = [
+  "wading bird. photos",
+  "wading bird. guide. news",
+  "wading bird. photos. guide",
+  "heavy lifting. photos. news",
+  "heavy lifting. guide. news",
+]
+
+test "common words don't merge two topics that share no result" {
+  copies = each(1, 20)
+  folders = grouped(List.filled_by(5 * copies, index => birds_and_machines[index % 5])).folders
+  birds = folders[0]
+  expect birds.label() == "wading bird" and birds.members[..3] == [0, 1, 2]
+  expect not birds.phrases.has(words("heavy lifting"))
+
+  machines = folders.first_where(folder => folder.label() == "heavy lifting")
+    else panic("the machines have no folder")
+
+  expect machines.members.has(3) and machines.members.has(4)
+  expect not machines.phrases.has(words("wading bird"))
+}
+
+test "a phrase with mostly the same results as a label joins its folder" {
+  expect grouped(["wading bird", "wading bird. marsh", "wading bird. marsh", "marsh"]).folders == [
+    Folder { phrases: [words("wading bird"), words("marsh")], members: [0, 1, 2, 3], score: 14 },
+  ]
+}
