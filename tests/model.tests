@@ -325,6 +325,26 @@ fn expect_rules(results: [SearchResult], options: Options, language: Language) {
       expect better.score >= folder.score
       expect not mostly_same(better.members, folder.members, options)
     }
+
+    expect_fitting_label(folder, results, options, language)
+  }
+}
+
+fn results_with(phrase: [Text], results: [SearchResult], language: Language) -> List<Size> {
+  positions = List.filled_by(results.size, index => Size(index))
+  positions.filter(index => not places_of(phrase, results[index], language).is_empty())
+}
+
+fn expect_fitting_label(
+  folder: Folder,
+  results: [SearchResult],
+  options: Options,
+  language: Language,
+) {
+  labeled = results_with(folder.phrases[0], results, language)
+  expect mostly_same(folder.members, labeled, options)
+  for phrase in folder.phrases {
+    expect mostly_same(results_with(phrase, results, language), labeled, options)
   }
 }
 
