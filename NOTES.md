@@ -14,6 +14,7 @@ None.
 8. Every member has at least one place, and each place holds the phrase that the member is there for, in some form, within one sentence.
 9. Asking for short labels changes no folder, phrase, score, member, match or leftover.
 10. A short label is never empty, and never has part of a word.
+11. A folder, and each of its phrases, covers mostly the same results as its label.
 
 ## Other rules that a user would notice
 - The words of a family count as one word wherever words are compared, in any case. A result with several forms counts once.
@@ -29,7 +30,8 @@ None.
 - A phrase may have filler inside it, but not at either end. It may begin or end with a query word.
 - A word that's both filler and a query word is filler. So is a token with no letter or numeral. Ⅶ, 〇 and ½ are numerals.
 - A phrase that's always followed by the same words gives way to the longer phrase.
-- Phrases are merged best first. Each is compared with a folder's members so far, and not with its single phrases, so a chain of similar phrases can end up in two folders.
+- Phrases are merged best first. Each joins the first folder whose members so far are mostly the same as its results, and where rule 11 would still hold. If that makes two folders mostly the same they merge too, and if they can't, the phrase doesn't join.
+- A phrase that can't join a folder gets its own, unless that would be mostly the same as another once the merging is done. Then it's left out.
 - A folder leaves out a phrase that repeats a content word of a better one, unless it adds a member that no better one has.
 - A phrase is spelled as the results most often write the whole of it, and on a tie as they first do.
 - A small folder that lies inside a much larger one is kept. So is a folder that holds every result.

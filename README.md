@@ -40,7 +40,7 @@ To change a setting, pass a fourth argument such as `phrasefolders.Options { max
 | `max_folders` | 10 | 0 to 2^56 | The most labeled folders to return |
 | `max_words` | 5 | 1 to 2^56 | The most words in a phrase. A longer one is cut |
 | `min_results` | 2 | 2 to 2^56 | How many results have to share a phrase |
-| `overlap_percent` | 50 | 0 to 99 | Two folders merge if the results that they share are more than this much of each |
+| `overlap_percent` | 50 | 0 to 99 | Phrases or folders cover *mostly the same* results if those that they share are more than this much of each. Only then can they merge |
 | `max_candidates` | 500 | 0 to 2^56 | How many of the best phrases are considered. Those in exactly the same results count as one |
 
 `max_candidates` applies before merging, so many long near copies of one page can use it up: each of their phrases is in slightly different results, and counts separately. Other topics then end up among the leftovers, even with folders to spare. If that happens, raise `max_candidates`, which makes merging slower, or drop the near copies or shorten them before you pass them.
@@ -48,6 +48,7 @@ To change a setting, pass a fourth argument such as `phrasefolders.Options { max
 50,000 results of 31 words each take about 0.8 seconds and 220 MB, or 1.3 seconds and 570 MB if they have few different words. Time and memory grow with the number of words times `max_words`, and merging takes time with the number of results times the square of `max_candidates`.
 
 ## Limits
+- A common word can bring some of another topic into a folder. If "photos" covers mostly the same results as "wading bird", it joins that folder, and so do the machines that have photos.
 - A long name can lose either end, since a label has at most `max_words` words. "The Red Badge of Courage by Stephen Crane" may be labeled "Badge of Courage by Stephen".
 - The order of the results can change the folders, since a tie between phrases goes to the earlier one.
 - Each option has a largest value, which the table gives. For no limit, pass 2^56, and not the largest Int.
@@ -133,11 +134,9 @@ The claims are on `group`, `group_with_matches`, `short_labels` and `Folder.labe
 The claims don't say that the folders are good ones: a single poor folder would satisfy them. These are only tested:
 - finding every shared phrase, and keeping filler off its ends
 - the scores, the order of a folder's phrases, and which spelling is shown
-- which phrases merge
+- which phrases merge, and that a folder and its phrases cover mostly the same results as its label
 - that the phrases and folders kept under `max_candidates` and `max_folders` are the best ones
 - that swapping a word for another of its family changes only spelling, and that the order within a family changes nothing
-
-Nothing ensures that a folder's phrases are about one topic, or that most of its members have its label. Common words can even join two topics that share no result, which REVIEWS.md reports as a bug.
 
 tests/model.tests tries swapping words within their families, and compares the rest with a plain version that has no tree, on generated searches of up to 299 results, with and without families. It compares their short labels too, at every width. Examples cover the defaults in the table above, and deep and wide trees. test/large.stet checks the answers for 50,000 results, for families of 100,000 words, and for shortening labels of a million words. It prints its times, but nothing checks speed or memory.
 

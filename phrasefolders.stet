@@ -42,7 +42,7 @@ pub data Options {
   // How many results have to share a phrase for it to count.
   min_results: ResultCount = 2,
 
-  // Two folders merge if the results that they share are more than this much of each.
+  // Two folders can merge only if the results that they share are more than this much of each.
   overlap_percent: OverlapPercent = 50,
 
   // How many of the best phrases are considered for folders. Phrases that are in exactly the same

@@ -1,8 +1,8 @@
 // Merges phrases that cover mostly the same results.
 //
 // The usual method links similar phrases in pairs and takes each connected group, so a chain of
-// small steps can join two topics that have no result in common. Here a phrase is compared with all
-// that a cluster has gathered so far.
+// small steps can join two topics that have no result in common. Here a cluster, and each of its
+// phrases, has to stay like its best phrase, which will be its label.
 
 import ./phrases { Phrase }
 import ./result_set { ResultSet }
@@ -11,9 +11,22 @@ import ./rules { lists, share_most }
 // At 100, not even two clusters with the very same members would merge.
 pub type OverlapPercent = Int where 0 <= it < 100
 
-// `ranks` are positions in the list of phrases, and `members` are the results that contain any of
-// those phrases.
-pub data Cluster { ranks: List<Size>, members: ResultSet }
+pub data Cluster {
+  // Positions in the list of phrases. The first is the label's.
+  ranks: List<Size>,
+
+  // The results that contain any of those phrases.
+  members: ResultSet,
+
+  // Each set of results that one of those phrases covers. The first is the label's.
+  parts: List<Frozen<ResultSet>>,
+}
+
+// Returns a cluster of one phrase, which is in these results.
+pub fn Cluster.new(rank: Size, owners: [Size]) -> Cluster {
+  members = ResultSet.of(owners)
+  Cluster { ranks: [rank], members, parts: [Frozen.of(members)] }
+}
 
 // Returns a cluster for each set of results that some phrase covers exactly, up to `limit` of them.
 // The phrases have to be best first. Those with the same results count as one, so that the many
@@ -34,59 +47,104 @@ pub fn candidates(phrases: [Phrase], limit: Size) -> List<Cluster> {
       clusters[position].ranks.push(rank)
     } else if clusters.size < limit {
       positions[phrase.owners] = clusters.size
-      clusters.push(Cluster { ranks: [rank], members: ResultSet.of(phrase.owners) })
+      clusters.push(Cluster(rank, phrase.owners))
     }
   }
 
   clusters
 }
 
-// Merges clusters until no two have mostly the same members. Where there's a choice, a cluster
-// joins the one with the best phrase. They come in, and go out, in order of their best phrases.
+// Merges clusters that have mostly the same members. One that can't join another stays as it is, or
+// is left out if it's like one that's returned. They come in, and go out, in order of their labels.
 pub fn merge(
   clusters: [Cluster],
   percent: OverlapPercent,
   phrases: ProofOnly<List<Phrase>>,
-) -> List<Cluster> {
+) -> List<Frozen<Cluster>> {
   proved require every cluster in clusters { cluster.is_sound(phrases) }
   claim every cluster in result { cluster.is_sound(phrases) }
   claim are_apart(result, percent)
   claim if clusters.size > 0 { result.size > 0 }
 
-  var merged = List<Cluster>()
-  for cluster in clusters { add(edit merged, cluster, percent, phrases) }
+  var merged = List<Frozen<Cluster>>(), refused = List<Cluster>()
+  for cluster in clusters {
+    if not is_like_any(cluster, merged, percent) {
+      merged.push(Frozen.of(cluster))
+    } else if merged_into(merged, cluster, percent, phrases) is some(grown) {
+      merged = grown
+    } else {
+      refused.push(cluster)
+    }
+  }
+
+  // The cluster that one of these was like may since have grown to be unlike it.
+  for cluster in refused {
+    if not is_like_any(cluster, merged, percent) { merged.push(Frozen.of(cluster)) }
+  }
+
+  merged.sort_by(cluster => cluster.ranks[0])
   merged
 }
 
-// A cluster that has grown may have become like another, so the search goes on after each merge.
-fn add(
-  edit merged: List<Cluster>,
+// Has a cluster join the first of the others that it can. That may make it like another, which it
+// then has to join too. Returns none if it's left like one that it can't join. The others are
+// frozen so that it's cheap to try this on a copy.
+fn merged_into(
+  take others: List<Frozen<Cluster>>,
   take cluster: Cluster,
   percent: OverlapPercent,
   phrases: ProofOnly<List<Phrase>>,
-) {
-  proved require cluster.is_sound(phrases) and every other in merged { other.is_sound(phrases) }
-  proved require are_apart(merged, percent)
-  claim every other in merged { other.is_sound(phrases) }
-  claim are_apart(merged, percent) and merged.size > 0
+) -> List<Frozen<Cluster>>? {
+  proved require cluster.is_sound(phrases) and every other in others { other.is_sound(phrases) }
+  proved require are_apart(others, percent)
+  claim if result is some(merged) {
+    are_apart(merged, percent)
+      and merged.size > 0
+      and every other in merged { other.is_sound(phrases) }
+  }
 
-  var position = merged.size
-  while merged.find_where(other => is_mostly_same(other.members, cluster.members, percent))
-      is some(at) {
-    decreases merged.size
-    invariant cluster.is_sound(phrases) and every other in merged { other.is_sound(phrases) }
-    invariant are_apart(merged, percent)
+  var position = others.size
+  while is_like_any(cluster, others, percent) {
+    decreases others.size
+    invariant cluster.is_sound(phrases) and every other in others { other.is_sound(phrases) }
+    invariant are_apart(others, percent)
 
-    cluster.absorb(merged.remove(at))
+    at = try others.find_where(other => can_join(other, cluster, percent))
+    cluster = joined(others.remove(at), cluster)
     position = min(position, at)
   }
 
-  merged.insert(position, cluster)
+  others.insert(position, Frozen.of(cluster))
+  others
 }
 
-fn Cluster.absorb(edit self, other: Cluster) {
-  @ranks.extend(other.ranks)
-  @members.add_all(other.members)
+fn is_like_any(cluster: Cluster, others: [Frozen<Cluster>], percent: OverlapPercent) -> Bool {
+  others.any(other => is_mostly_same(other.members, cluster.members, percent))
+}
+
+fn can_join(a: Cluster, b: Cluster, percent: OverlapPercent) -> Bool {
+  if a.ranks[0] < b.ranks[0] { a.can_absorb(b, percent) } else { b.can_absorb(a, percent) }
+}
+
+fn joined(a: Cluster, b: Cluster) -> Cluster {
+  if a.ranks[0] < b.ranks[0] { a.absorbing(b) } else { b.absorbing(a) }
+}
+
+// Whether the two are alike, and this one's label is like each of the other's phrases, and like
+// the whole that they'd make.
+fn Cluster.can_absorb(self, other: Cluster, percent: OverlapPercent) -> Bool {
+  label = @parts[0]
+  is_mostly_same(@members, other.members, percent)
+    and other.parts.all(part => is_mostly_same(part, label, percent))
+    and is_mostly_same(@members.union(other.members), label, percent)
+}
+
+fn Cluster.absorbing(self, other: Cluster) -> Cluster {
+  Cluster {
+    ranks: @ranks + other.ranks,
+    members: @members.union(other.members),
+    parts: @parts + other.parts,
+  }
 }
 
 // Whether the results that two sets share are more than `percent` of each.
@@ -104,7 +162,7 @@ pub spec fn Cluster.is_sound(self, phrases: [Phrase]) -> Bool {
   }
 }
 
-pub spec fn are_apart(clusters: [Cluster], percent: Int) -> Bool {
+pub spec fn are_apart(clusters: [Frozen<Cluster>], percent: Int) -> Bool {
   every i, a in clusters {
     every j, b in clusters {
       i == j or not share_most(a.members.items(), b.members.items(), percent)

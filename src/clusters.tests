@@ -10,7 +10,7 @@ fn outline(clusters: [Cluster]) -> List<Text> {
 
 fn merged(owner_lists: [List<Size>], percent: OverlapPercent = 50) -> List<Text> {
   shared = phrases_in(owner_lists)
-  outline(merge(candidates(shared, 100), percent, proof_only(shared)))
+  outline(merge(candidates(shared, 100), percent, proof_only(shared)).map(cluster => cluster.value))
 }
 
 test "phrases with the same results count once toward the limit" {
@@ -38,8 +38,29 @@ test "a chain of similar phrases doesn't join its two ends" {
 }
 
 test "a cluster that grows to be like another merges with it, and keeps the better place" {
+  expect merged([[0, 1, 2, 3], [8, 9], [0, 1, 2, 4, 5], [1, 2, 3, 6], [0, 1, 2, 3, 6]])
+    == ["phrases [0, 2, 3, 4] in [0, 1, 2, 3, 4, 5, 6]", "phrases [1] in [8, 9]"]
+}
+
+test "a phrase is left out if it would make two clusters alike that can't merge" {
   expect merged([[0, 1, 2, 3], [8, 9], [2, 3, 4], [1, 2, 4]])
-    == ["phrases [0, 2, 3] in [0, 1, 2, 3, 4]", "phrases [1] in [8, 9]"]
+    == ["phrases [0] in [0, 1, 2, 3]", "phrases [1] in [8, 9]", "phrases [2] in [2, 3, 4]"]
+}
+
+test "a phrase is left out if it's like a cluster, but not like its label" {
+  expect merged([[0, 1, 2], [0, 1, 2, 3, 4], [2, 3, 4]]) == ["phrases [0, 1] in [0, 1, 2, 3, 4]"]
+}
+
+test "a phrase is left out if it would leave the label in only half of the members" {
+  expect merged([[0, 1], [0, 1, 2], [0, 1, 3]]) == ["phrases [0, 1] in [0, 1, 2]"]
+}
+
+test "a phrase that couldn't join a cluster gets its own, in its place, if that grows unlike it" {
+  expect merged([[0, 1, 2, 3], [0, 1, 2, 3, 4], [2, 3, 4], [8, 9], [0, 1, 2, 3, 5]]) == [
+    "phrases [0, 1, 4] in [0, 1, 2, 3, 4, 5]",
+    "phrases [2] in [2, 3, 4]",
+    "phrases [3] in [8, 9]",
+  ]
 }
 
 test "a phrase that is like two clusters joins the better one" {

@@ -23,13 +23,16 @@ fn ResultSet.add(edit self, position: Size) {
   @words[position / 64] |= u64(1) << (position % 64)
 }
 
-pub fn ResultSet.add_all(edit self, other: ResultSet) {
+pub fn ResultSet.union(self, other: ResultSet) -> ResultSet {
   claim every position: Int {
-    @has(position) == ((old self).has(position) or other.has(position))
+    result.has(position) == (@has(position) or other.has(position))
   }
 
-  @words.grow_to(other.words.size, 0)
-  for i, word in other.words { @words[i] |= word }
+  var words = @words
+  words.grow_to(other.words.size, 0)
+  for i, word in other.words { words[i] |= word }
+
+  ResultSet { words }
 }
 
 pub fn ResultSet.count(self) -> Size {

@@ -4,12 +4,10 @@ import ./samples { listed }
 type Position = Size where it < 200
 
 test "a set agrees with a plain one" (a: [Position], b: [Position]) {
-  var set = ResultSet.of(a)
+  set = ResultSet.of(a)
   expect set.count() == Set.of(a).size
   expect set.count_shared(ResultSet.of(b)) == Set.of(a).intersection(Set.of(b)).size
-
-  set.add_all(ResultSet.of(b))
-  expect listed(set) == Set.of(a + b).keys().sorted()
+  expect listed(set.union(ResultSet.of(b))) == Set.of(a + b).keys().sorted()
 }
 
 test "positions at the edges of a word are told apart" {

@@ -100,7 +100,7 @@ fn mostly_same(a: [Size], b: [Size], options: Options) -> Bool {
 }
 
 fn piles(phrases: [Shared], options: Options) -> List<Pile> {
-  var member_lists = List<List<Size>>(), done = List<Pile>()
+  var member_lists = List<List<Size>>(), done = List<Pile>(), refused = List<Pile>()
   for phrase in phrases { member_lists.push_unique(phrase.members) }
   for members in member_lists.first_items(options.max_candidates) {
     var pile = Pile { ranks: [], members }
@@ -108,17 +108,48 @@ fn piles(phrases: [Shared], options: Options) -> List<Pile> {
       if phrase.members == members { pile.ranks.push(rank) }
     }
 
-    while done.find_where(other => mostly_same(other.members, pile.members, options)) is some(at) {
-      other = done.remove(at)
-      pile.ranks = (pile.ranks + other.ranks).sorted()
-      for member in other.members { pile.members.push_unique(member) }
+    if with_pile(done, pile, phrases, options) is some(all) {
+      done = all
+    } else {
+      refused.push(pile)
     }
-
-    done.push(pile)
-    done.sort_by(each_pile => each_pile.ranks[0])
   }
 
-  done
+  for pile in refused {
+    if not done.any(other => mostly_same(other.members, pile.members, options)) { done.push(pile) }
+  }
+
+  done.sorted_by(pile => pile.ranks[0])
+}
+
+// Makes every merge that leaves a fitting label, and returns none if two piles are still alike.
+fn with_pile(
+  take done: List<Pile>,
+  take pile: Pile,
+  phrases: [Shared],
+  options: Options,
+) -> List<Pile>? {
+  while done.find_where(other => may_merge(other, pile, phrases, options)) is some(at) {
+    pile = together(done.remove(at), pile)
+  }
+
+  if done.any(other => mostly_same(other.members, pile.members, options)) { return none }
+
+  done.push(pile)
+  done.sorted_by(each_pile => each_pile.ranks[0])
+}
+
+fn may_merge(a: Pile, b: Pile, phrases: [Shared], options: Options) -> Bool {
+  if not mostly_same(a.members, b.members, options) { return false }
+
+  both = together(a, b)
+  label = phrases[both.ranks[0]]
+  mostly_same(both.members, label.members, options)
+    and both.ranks.all(rank => mostly_same(phrases[rank].members, label.members, options))
+}
+
+fn together(a: Pile, b: Pile) -> Pile {
+  Pile { ranks: (a.ranks + b.ranks).sorted(), members: Set.of(a.members + b.members).keys() }
 }
 
 fn folder_of(pile: Pile, phrases: [Shared], language: Language) -> Folder {
