@@ -94,7 +94,7 @@ test "long near copies can use up the candidates, and a higher limit finds the o
 
   results = copies + results_of(List.filled(10, "heron"))
   expect group(results, [], []).leftovers.size == 10
-  expect group(results, [], [], Options { max_candidates: 2000, max_folders: 12 }).leftovers == []
+  expect group(results, [], [], Options { max_candidates: 2000 }).leftovers == []
 }
 
 test "a long label is shown whole, though only its last word says anything" {

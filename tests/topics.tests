@@ -35,3 +35,29 @@ test "a phrase with mostly the same results as a label joins its folder" {
     Folder { phrases: [words("wading bird"), words("marsh")], members: [0, 1, 2, 3], score: 14 },
   ]
 }
+
+fn scores(grouping: Grouping) -> List<Text> {
+  grouping.folders.map(folder => "{folder.label()}: {folder.score}")
+}
+
+// "wading bird 1" to "wading bird 9", twice, and then some origami.
+fn birds_and_origami(origami_count: Size) -> Grouping {
+  birds = List.filled_by(18, index => "wading bird {index % 9 + 1}")
+  grouped(birds.map(text => text[..]) + List.filled(origami_count, "origami"))
+}
+
+fn bird_scores(subfolder_count: Size) -> List<Text> {
+  ["wading bird: 72"] + List.filled_by(subfolder_count, index => "wading bird {index + 1}: 12")
+}
+
+test "the last subfolder gives way to a hidden topic with more results" {
+  grouping = birds_and_origami(5)
+  expect scores(grouping) == bird_scores(8) + ["origami: 10"]
+  expect grouping.leftovers == []
+}
+
+test "a subfolder doesn't give way to a topic with only as many results" {
+  grouping = birds_and_origami(2)
+  expect scores(grouping) == bird_scores(9)
+  expect grouping.leftovers == [18, 19]
+}
