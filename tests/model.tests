@@ -174,6 +174,19 @@ fn folder_of(pile: Pile, phrases: [Shared], language: Language) -> Folder {
   }
 }
 
+fn hidden_phrases(phrases: [Shared], folders: [Folder]) -> List<Shared> {
+  filed = Set.of(folders.flat_map(folder => folder.members))
+  phrases.filter(phrase => not phrase.members.any(member => filed.has(member)))
+}
+
+// Whether a folder has fewer results than a hidden phrase, and lies wholly inside another.
+fn crowds_out(folder: Folder, hidden: Shared, folders: [Folder]) -> Bool {
+  folder.members.size < hidden.members.size
+    and folders.any(
+      other => other != folder and folder.members.all(member => other.members.has(member))
+    )
+}
+
 fn plain_grouping(results: [SearchResult], options: Options, language: Language) -> Grouping {
   phrases = shared_phrases(results, options, language)
   ranked = piles(phrases, options)
@@ -276,6 +289,24 @@ fn full_search(edit rng: random.Rng) -> List<SearchResult> {
   })
 }
 
+// Makes up to 39 results about a few topics that seldom share a word, so that a whole topic can
+// easily be left over.
+fn mixed_search(edit rng: random.Rng) -> List<SearchResult> {
+  topic_count = 2 + rng.below(6)
+  List.filled_by(rng.below(40), _ => {
+    topic = rng.below(1 + rng.below(topic_count))
+    sentences = List.filled_by(1 + rng.below(2), _ => List.filled_by(1 + rng.below(4), _ => {
+      if rng.below(10) == 0 {
+        vocabulary[rng.below(vocabulary.size)]
+      } else {
+        "w{4 * topic + rng.below(4)}"
+      }
+    }))
+
+    SearchResult { sentences }
+  })
+}
+
 fn stock_phrase(edit rng: random.Rng) -> List<Text> {
   List.filled_by(1 + rng.below(7), _ => {
     if rng.below(3) == 0 { vocabulary[rng.below(vocabulary.size)] } else { "w{rng.below(200)}" }
@@ -328,6 +359,19 @@ test "agrees with the plain version, and keeps the rules, on a search of real si
   expect_rules(results, options, language)
 }
 
+test "agrees with the plain version, and keeps the rules, when topics compete for folders" (
+  seed: u32,
+) {
+  var rng = random.new(seed)
+  results = mixed_search(edit rng)
+  options = Options { ..some_options(edit rng), max_folders: rng.below(10) }
+  language = some_language(edit rng, 5)
+  for max_candidates in [rng.below(12), 500] {
+    expect_rules(results, Options { ..options, max_candidates }, language)
+    expect_plain_answers(results, Options { ..options, max_candidates }, language)
+  }
+}
+
 fn expect_rules(results: [SearchResult], options: Options, language: Language) {
   Grouping { folders, leftovers } =
     phrasefolders.group(results, query, filler, options, language.families)
@@ -358,6 +402,10 @@ fn expect_rules(results: [SearchResult], options: Options, language: Language) {
     }
 
     expect_fitting_label(folder, results, options, language)
+  }
+
+  for phrase in hidden_phrases(shared_phrases(results, options, language), folders) {
+    expect not folders.any(folder => crowds_out(folder, phrase, folders))
   }
 }
 
