@@ -1,7 +1,7 @@
 # Notes
 
 ## Open questions about the spec
-None.
+- **Which hidden phrase does a subfolder give way to?** The best hidden phrase may have no more results than any subfolder, while a worse one has more. The subfolder then gives way to the worse one, so it never makes room for a phrase that isn't larger than it. The other choice is to give its place to the best one anyway.
 
 ## Rules that must always hold
 1. Every result in a labeled folder contains at least one of that folder's phrases, in some form.
@@ -15,6 +15,7 @@ None.
 9. Asking for short labels changes no folder, phrase, score, member, match or leftover.
 10. A short label is never empty, and never has part of a word.
 11. A folder, and each of its phrases, covers mostly the same results as its label.
+12. A phrase is *hidden* if it could be a label, enough results share it, and all of those are left over. None is hidden while a folder with fewer results lies wholly inside another, even if it's beyond the limit on candidates.
 
 ## Other rules that a user would notice
 - The words of a family count as one word wherever words are compared, in any case. A result with several forms counts once.
@@ -34,7 +35,8 @@ None.
 - A phrase that can't join a folder gets its own, unless that would be mostly the same as another once the merging is done. Then it's left out.
 - A folder leaves out a phrase that repeats a content word of a better one, unless it adds a member that no better one has.
 - A phrase is spelled as the results most often write the whole of it, and on a tie as they first do.
-- A small folder that lies inside a much larger one is kept. So is a folder that holds every result.
+- A small folder that lies inside a much larger one is kept, unless it gives way to a hidden phrase. A folder that holds every result is kept.
+- Hidden phrases are taken best first, and each replaces the lowest-ranked subfolder that has fewer results. Its folder has just its own results, and any other phrases with exactly those.
 - Members and leftovers are in the order of the input. The leftovers may be empty, and don't count toward `max_folders`.
 - A label's length is its number of code points, with the spaces between its words. So a combining accent counts as one more, and a wide character as just one.
 - A label that fits the width is its own short label. Any other loses words from its end until it fits, and then any filler or punctuation that's left at its end. Nothing is added.

@@ -47,6 +47,9 @@ To change a setting, pass a fourth argument such as `phrasefolders.Options { max
 
 50,000 results of 31 words each take about 0.8 seconds and 220 MB, or 1.3 seconds and 570 MB if they have few different words. Time and memory grow with the number of words times `max_words`, and merging takes time with the number of results times the square of `max_candidates`.
 
+## Hidden topics
+A phrase is *hidden* if it could be a label, `min_results` results share it, and all of those are left over. That includes phrases beyond `max_candidates`. Best first, each takes the place of the lowest-ranked folder that has fewer results and lies wholly inside another. The folders still come in order of score.
+
 ## Limits
 - A common word can bring some of another topic into a folder. If "photos" covers mostly the same results as "wading bird", it joins that folder, and so do the machines that have photos.
 - A long name can lose either end, since a label has at most `max_words` words. "The Red Badge of Courage by Stephen Crane" may be labeled "Badge of Courage by Stephen".

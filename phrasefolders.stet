@@ -11,6 +11,7 @@ import bitset { BitSet }
 import ./src/clusters
 import ./src/corpus
 import ./src/folders { Draft }
+import ./src/hidden
 import ./src/labels
 import ./src/matches
 import ./src/phrases { Phrase }
@@ -296,7 +297,8 @@ fn select(
   all = merged.map(cluster => folders.from_cluster(cluster, shared, text, results))
 
   prove are_distinct(folders_of(all), options.overlap_percent)
-  Selection { drafts: best(all, options.max_folders), shared }
+  shown = hidden.uncover(best(all, options.max_folders), shared, text, results)
+  Selection { drafts: best(shown, options.max_folders), shared }
 }
 
 fn Selection.grouping(self, result_count: Size) -> Grouping {
@@ -304,9 +306,9 @@ fn Selection.grouping(self, result_count: Size) -> Grouping {
   Grouping { folders: chosen, leftovers: leftovers(chosen, result_count) }
 }
 
-// The sort is stable, so a tie goes to the folder with the better label.
+// A tie goes to the folder with the better label.
 fn best(take all: List<Draft>, count: Size) -> List<Draft> {
-  proved require every draft in all { draft.folder.score >= 0 }
+  proved require every draft in all { draft.folder.score >= 0 and draft.ranks.size > 0 }
   claim result.size == min(count, (old all).size) and is_ranked(folders_of(result))
   claim every draft in result { (old all).has(draft) }
 
@@ -319,7 +321,7 @@ fn best(take all: List<Draft>, count: Size) -> List<Draft> {
     if are_distinct(folders_of(old all), percent) { are_distinct(folders_of(result), percent) }
   }
 
-  all.sort_by(draft => -draft.folder.score)
+  all.sort_by(draft => (-draft.folder.score, draft.ranks[0]))
   all.truncate(count)
   all
 }

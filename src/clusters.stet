@@ -54,8 +54,21 @@ pub fn candidates(phrases: [Phrase], limit: Size) -> List<Cluster> {
   clusters
 }
 
+// Returns a cluster of the phrase with this rank, and any later ones with exactly the same results.
+pub fn of_phrase(rank: Size, phrases: [Phrase]) -> Cluster {
+  proved require rank < phrases.size
+
+  owners = phrases[rank].owners
+  var cluster = Cluster(rank, owners)
+  for later in rank + 1..phrases.size {
+    if phrases[later].owners == owners { cluster.ranks.push(later) }
+  }
+
+  cluster
+}
+
 // Merges clusters that have mostly the same members. One that can't join another stays as it is, or
-// is left out if it's like one that's returned. They come in, and go out, in order of their labels.
+// is left out if it's like one that's returned. They have to come in order of their labels.
 pub fn merge(
   clusters: [Cluster],
   percent: OverlapPercent,
@@ -82,7 +95,6 @@ pub fn merge(
     if not is_like_any(cluster, merged, percent) { merged.push(Frozen.of(cluster)) }
   }
 
-  merged.sort_by(cluster => cluster.ranks[0])
   merged
 }
 

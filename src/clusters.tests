@@ -55,11 +55,11 @@ test "a phrase is left out if it would leave the label in only half of the membe
   expect merged([[0, 1], [0, 1, 2], [0, 1, 3]]) == ["phrases [0, 1] in [0, 1, 2]"]
 }
 
-test "a phrase that couldn't join a cluster gets its own, in its place, if that grows unlike it" {
+test "a phrase that couldn't join a cluster gets its own, if that grows unlike it" {
   expect merged([[0, 1, 2, 3], [0, 1, 2, 3, 4], [2, 3, 4], [8, 9], [0, 1, 2, 3, 5]]) == [
     "phrases [0, 1, 4] in [0, 1, 2, 3, 4, 5]",
-    "phrases [2] in [2, 3, 4]",
     "phrases [3] in [8, 9]",
+    "phrases [2] in [2, 3, 4]",
   ]
 }
 

@@ -99,15 +99,20 @@ fn mostly_same(a: [Size], b: [Size], options: Options) -> Bool {
   100 * both > options.overlap_percent * a.size and 100 * both > options.overlap_percent * b.size
 }
 
+fn pile_of(members: [Size], phrases: [Shared]) -> Pile {
+  var pile = Pile { ranks: [], members }
+  for rank, phrase in phrases {
+    if phrase.members == members { pile.ranks.push(rank) }
+  }
+
+  pile
+}
+
 fn piles(phrases: [Shared], options: Options) -> List<Pile> {
   var member_lists = List<List<Size>>(), done = List<Pile>(), refused = List<Pile>()
   for phrase in phrases { member_lists.push_unique(phrase.members) }
   for members in member_lists.first_items(options.max_candidates) {
-    var pile = Pile { ranks: [], members }
-    for rank, phrase in phrases {
-      if phrase.members == members { pile.ranks.push(rank) }
-    }
-
+    pile = pile_of(members, phrases)
     if with_pile(done, pile, phrases, options) is some(all) {
       done = all
     } else {
@@ -187,12 +192,29 @@ fn crowds_out(folder: Folder, hidden: Shared, folders: [Folder]) -> Bool {
     )
 }
 
+fn rank_of(label: [Text], phrases: [Shared], language: Language) -> Int {
+  words = language.plain(label)
+  phrases.find_where(phrase => phrase.words == words) else panic("a label is a shared phrase")
+}
+
 fn plain_grouping(results: [SearchResult], options: Options, language: Language) -> Grouping {
   phrases = shared_phrases(results, options, language)
   ranked = piles(phrases, options)
     .map(pile => folder_of(pile, phrases, language))
     .sorted_by(folder => -folder.score)
-  folders = copy ranked.first_items(options.max_folders)
+  var folders = copy ranked.first_items(options.max_folders)
+  loop {
+    hidden = hidden_phrases(phrases, folders)
+    best = hidden.first_where(phrase => folders.any(folder => crowds_out(folder, phrase, folders)))
+      else break
+
+    last = folders.find_last_where(folder => crowds_out(folder, best, folders))
+      else panic("one was just found")
+    folders.remove(last)
+    folders.push(folder_of(pile_of(best.members, phrases), phrases, language))
+    folders.sort_by(folder => (-folder.score, rank_of(folder.phrases[0], phrases, language)))
+  }
+
   positions = List.filled_by(results.size, index => Size(index))
   Grouping {
     folders,

@@ -61,3 +61,12 @@ test "a subfolder doesn't give way to a topic with only as many results" {
   expect scores(grouping) == bird_scores(9)
   expect grouping.leftovers == [18, 19]
 }
+
+test "a subfolder gives way to the best hidden phrase that has more results than it" {
+  texts = List.filled(2, "wading bird nest")
+    + List.filled(3, "wading bird")
+    + List.filled(2, "heavy lifting gear")
+    + List.filled(4, "marsh")
+    + List.filled(3, "paper crane")
+  expect scores(grouped(texts, Options { max_folders: 2 })) == ["wading bird: 20", "paper crane: 9"]
+}

@@ -1,0 +1,53 @@
+// Finds folders for hidden phrases. A phrase is hidden if all of its results are left over.
+
+import bitset { BitSet }
+
+import ./clusters
+import ./corpus { Corpus, SearchResult }
+import ./folders { Draft }
+import ./phrases { Phrase }
+
+// Gives each hidden phrase, best first, the place of the last subfolder that has fewer results.
+// `shown` has to be best first, and the new folders go at its end.
+//
+// One pass is enough. Removing a subfolder hides nothing, and a new folder shares no result with
+// another, so neither step changes which of the others are subfolders.
+pub fn uncover(
+  take shown: List<Draft>,
+  phrases: [Phrase],
+  corpus: Corpus,
+  results: [SearchResult],
+) -> List<Draft> {
+  var filed = BitSet.new(), is_subfolder = find_subfolders(shown)
+  for draft in shown { filed.add_all(BitSet.of(draft.folder.members)) }
+
+  for rank, phrase in phrases {
+    if phrase.owners.any(owner => filed.has(owner)) { continue }
+
+    at = last_smaller_subfolder(shown, is_subfolder, phrase.owners.size) else continue
+    shown.remove(at)
+    is_subfolder.remove(at)
+
+    shown.push(folders.from_cluster(clusters.of_phrase(rank, phrases), phrases, corpus, results))
+    is_subfolder.push(false)
+    filed.add_all(BitSet.of(phrase.owners))
+  }
+
+  shown
+}
+
+// Says of each folder whether it lies wholly inside a larger one.
+fn find_subfolders(shown: [Draft]) -> List<Bool> {
+  sets = shown.map(draft => BitSet.of(draft.folder.members))
+  sets.map(inner => sets.any(outer => outer.has_all(inner) and not inner.has_all(outer)))
+}
+
+fn last_smaller_subfolder(shown: [Draft], is_subfolder: [Bool], size: Size) -> Size? {
+  proved require is_subfolder.size == shown.size
+
+  for at, draft in reverse shown {
+    if is_subfolder[at] and draft.folder.members.size < size { return at }
+  }
+
+  none
+}
