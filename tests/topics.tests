@@ -70,3 +70,37 @@ test "a subfolder gives way to the best hidden phrase that has more results than
     + List.filled(3, "paper crane")
   expect scores(grouped(texts, Options { max_folders: 2 })) == ["wading bird: 20", "paper crane: 9"]
 }
+
+const rigging_and_herons = [
+  "wire rope. hook block",
+  "steel boom. hook block",
+  "steel boom. wire rope",
+  "steel boom. wire rope. hook block",
+  "heron",
+  "heron",
+]
+
+test "a hidden topic gets a spare folder, though it's beyond the limit on candidates" {
+  grouping = grouped(rigging_and_herons, Options { max_candidates: 3 })
+  expect scores(grouping) == ["wire rope: 16", "heron: 4"]
+  expect grouping.folders.map(folder => folder.members) == [[0, 1, 2, 3], [4, 5]]
+}
+
+test "there are no more folders than the limit on candidates" {
+  expect grouped(rigging_and_herons, Options { max_candidates: 1 }) == Grouping {
+    folders: [Folder { phrases: [words("wire rope")], members: [0, 2, 3], score: 12 }],
+    leftovers: [1, 4, 5],
+  }
+}
+
+test "near copies with a phrase for every set of them don't hide another topic" {
+  numbers = List.filled_by(1023, index => index + 1)
+  copies = List.filled_by(10, bit => {
+    numbers.filter(n => ((n >> bit) & 1) == 1).map(n => "a{n} b{n} c{n}").join(". ")
+  })
+
+  grouping = grouped(copies.map(text => text[..]) + List.filled(10, "heron"))
+  herons = List.filled_by(10, index => Size(10 + index))
+  expect grouping.folders.has(Folder { phrases: [["heron"]], members: herons, score: 20 })
+  expect grouping.leftovers == []
+}
