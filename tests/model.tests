@@ -427,6 +427,7 @@ fn expect_rules(results: [SearchResult], options: Options, language: Language) {
   }
 
   for phrase in hidden_phrases(shared_phrases(results, options, language), folders) {
+    expect folders.size >= options.max_folders or folders.size >= options.max_candidates
     expect not folders.any(folder => crowds_out(folder, phrase, folders))
   }
 }
