@@ -15,7 +15,7 @@
 9. Asking for short labels changes no folder, phrase, score, member, match or leftover.
 10. A short label is never empty, and never has part of a word.
 11. A folder, and each of its phrases, covers mostly the same results as its label.
-12. A phrase is *hidden* if it could be a label, enough results share it, and all of those are left over. None is hidden while a folder with fewer results lies wholly inside another, even if it's beyond the limit on candidates.
+12. A phrase is *hidden* if it could be a label, enough results share it, and all of those are left over. None is hidden while the number of folders is below both my limit on folders and my limit on candidates, or while a folder with fewer results lies wholly inside another, even if it's beyond the limit on candidates.
 
 ## Other rules that a user would notice
 - The words of a family count as one word wherever words are compared, in any case. A result with several forms counts once.

@@ -41,17 +41,16 @@ To change a setting, pass a fourth argument such as `phrasefolders.Options { max
 | `max_words` | 5 | 1 to 2^56 | The most words in a phrase. A longer one is cut |
 | `min_results` | 2 | 2 to 2^56 | How many results have to share a phrase |
 | `overlap_percent` | 50 | 0 to 99 | Phrases or folders cover *mostly the same* results if those that they share are more than this much of each. Only then can they merge |
-| `max_candidates` | 500 | 0 to 2^56 | How many of the best phrases are considered. Those in exactly the same results count as one |
-
-`max_candidates` applies before merging, so many long near copies of one page can use it up: each of their phrases is in slightly different results, and counts separately. Other topics then end up among the leftovers, even with folders to spare. If that happens, raise `max_candidates`, which makes merging slower, or drop the near copies or shorten them before you pass them.
+| `max_candidates` | 500 | 0 to 2^56 | How many of the best phrases are considered for merging. Those in exactly the same results count as one. It limits the number of folders too |
 
 50,000 results of 31 words each take about 0.8 seconds and 220 MB, or 1.3 seconds and 570 MB if they have few different words. Time and memory grow with the number of words times `max_words`, and merging takes time with the number of results times the square of `max_candidates`.
 
 ## Hidden topics
-A phrase is *hidden* if it could be a label, `min_results` results share it, and all of those are left over. That includes phrases beyond `max_candidates`. Best first, each takes the place of the lowest-ranked folder that has fewer results and lies wholly inside another. The folders still come in order of score.
+A phrase is *hidden* if it could be a label, `min_results` results share it, and all of those are left over. That includes phrases beyond `max_candidates`. Best first, each gets a folder, while there are fewer than both `max_folders` and `max_candidates`. After that, each takes the place of the lowest-ranked folder that has fewer results and lies wholly inside another, if there is one. The folders still come in order of score.
 
 ## Limits
 - A common word can bring some of another topic into a folder. If "photos" covers mostly the same results as "wading bird", it joins that folder, and so do the machines that have photos.
+- A topic that's only partly left over isn't hidden, and may get no folder, even with folders to spare. That can happen when long near copies of one page use up `max_candidates`. If so, raise it, which makes merging slower, or drop the near copies before you pass them.
 - A long name can lose either end, since a label has at most `max_words` words. "The Red Badge of Courage by Stephen Crane" may be labeled "Badge of Courage by Stephen".
 - The order of the results can change the folders, since a tie between phrases goes to the earlier one.
 - Each option has a largest value, which the table gives. For no limit, pass 2^56, and not the largest Int.

@@ -46,8 +46,9 @@ pub data Options {
   // Two folders can merge only if the results that they share are more than this much of each.
   overlap_percent: OverlapPercent = 50,
 
-  // How many of the best phrases are considered for folders. Phrases that are in exactly the same
-  // results count as one. The time that merging takes grows with the square of this.
+  // How many of the best phrases are considered for merging. Phrases that are in exactly the same
+  // results count as one. The time that merging takes grows with the square of this. There are
+  // never more folders than this, either.
   max_candidates: Size = 500,
 }
 
@@ -297,7 +298,8 @@ fn select(
   all = merged.map(cluster => folders.from_cluster(cluster, shared, text, results))
 
   prove are_distinct(folders_of(all), options.overlap_percent)
-  shown = hidden.uncover(best(all, options.max_folders), shared, text, results)
+  limit = min(options.max_folders, options.max_candidates)
+  shown = hidden.uncover(best(all, options.max_folders), limit, shared, text, results)
   Selection { drafts: best(shown, options.max_folders), shared }
 }
 

@@ -86,14 +86,14 @@ test "a page and its copy don't outrank a topic" {
     == ["heron [2, 3, 4, 5, 6, 7, 8]", "one two three four five [0, 1]", "[]"]
 }
 
-test "long near copies can use up the candidates, and a higher limit finds the other topic" {
+test "long near copies don't hide another topic, whether or not they use up the candidates" {
   var rng = random.new(1)
   copies = List.filled_by(20, number => SearchResult {
     sentences: [List.filled_by(300, at => if rng.below(10) == 0 { "c{number}" } else { "w{at}" })],
   })
 
   results = copies + results_of(List.filled(10, "heron"))
-  expect group(results, [], []).leftovers.size == 10
+  expect group(results, [], []).leftovers == []
   expect group(results, [], [], Options { max_candidates: 2000 }).leftovers == []
 }
 

@@ -7,13 +7,15 @@ import ./corpus { Corpus, SearchResult }
 import ./folders { Draft }
 import ./phrases { Phrase }
 
-// Gives each hidden phrase, best first, the place of the last subfolder that has fewer results.
-// `shown` has to be best first, and the new folders go at its end.
+// Gives each hidden phrase a folder, best first. Once there are `limit` folders, a phrase can only
+// take the place of the last subfolder that has fewer results. `shown` has to be best first, and
+// the new folders go at its end.
 //
 // One pass is enough. Removing a subfolder hides nothing, and a new folder shares no result with
 // another, so neither step changes which of the others are subfolders.
 pub fn uncover(
   take shown: List<Draft>,
+  limit: Size,
   phrases: [Phrase],
   corpus: Corpus,
   results: [SearchResult],
@@ -24,9 +26,11 @@ pub fn uncover(
   for rank, phrase in phrases {
     if phrase.owners.any(owner => filed.has(owner)) { continue }
 
-    at = last_smaller_subfolder(shown, is_subfolder, phrase.owners.size) else continue
-    shown.remove(at)
-    is_subfolder.remove(at)
+    if shown.size >= limit {
+      at = last_smaller_subfolder(shown, is_subfolder, phrase.owners.size) else continue
+      shown.remove(at)
+      is_subfolder.remove(at)
+    }
 
     shown.push(folders.from_cluster(clusters.of_phrase(rank, phrases), phrases, corpus, results))
     is_subfolder.push(false)

@@ -204,13 +204,16 @@ fn plain_grouping(results: [SearchResult], options: Options, language: Language)
     .sorted_by(folder => -folder.score)
   var folders = copy ranked.first_items(options.max_folders)
   loop {
-    hidden = hidden_phrases(phrases, folders)
-    best = hidden.first_where(phrase => folders.any(folder => crowds_out(folder, phrase, folders)))
-      else break
+    has_room = folders.size < options.max_folders and folders.size < options.max_candidates
+    best = hidden_phrases(phrases, folders).first_where(phrase => {
+      has_room or folders.any(folder => crowds_out(folder, phrase, folders))
+    }) else break
 
-    last = folders.find_last_where(folder => crowds_out(folder, best, folders))
-      else panic("one was just found")
-    folders.remove(last)
+    if not has_room
+        and folders.find_last_where(folder => crowds_out(folder, best, folders)) is some(last) {
+      folders.remove(last)
+    }
+
     folders.push(folder_of(pile_of(best.members, phrases), phrases, language))
     folders.sort_by(folder => (-folder.score, rank_of(folder.phrases[0], phrases, language)))
   }
