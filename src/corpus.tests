@@ -1,10 +1,44 @@
-import ./samples { corpus_of, results_of, words }
+import ./samples { corpus_of, invisible_runs, results_of, words }
 
 fn roles(corpus: Corpus) -> List<Role> { corpus.terms.map(term => term.role) }
 
 test "a word has one number, whatever its case and however its accents were typed" {
   corpus = corpus_of(["Café crane. CRANE", "cafe\u{301} cafe"])
   expect corpus.results == [[[0, 1], [1]], [[0, 2]]]
+}
+
+fn are_one_word(tokens: [Text]) -> Bool {
+  Corpus.new([SearchResult { sentences: [tokens] }], [], []).terms.size == 1
+}
+
+test "an invisible character doesn't change any token" (before: Text, after: Text) {
+  marked = invisible_runs().map(run => "{before}{run[0]}{after}")
+  expect are_one_word(marked + ["{before}{after}"])
+}
+
+test "no invisible character changes a word, even before an accent or outside a space" {
+  (before, after) = each(("", ""), ("cafe", "\u{301}"), ("crane ", ""), ("", " crane"))
+  marked = invisible_runs().flat_map(run => run.map(c => "{before}{c}{after}"))
+  expect are_one_word(marked + ["{before}{after}"])
+}
+
+test "each full-width form is its ASCII character" {
+  for code in 0xFF01..=0xFF5E {
+    wide = Char.of(u32(code)) else panic("these aren't surrogates")
+    expect are_one_word(["a{wide}", unicode.nfkc("a{wide}")])
+  }
+}
+
+test "other look-alikes stay different" {
+  (a, b) = each(
+    ("it's", "it‘s"),
+    ("it's", "itʼs"),
+    ("crane", "\u{441}rane"),
+    ("m2", "m²"),
+    ("a b", "a\u{FF00}b"),
+    ("a\u{7F}", "a\u{FF5F}"),
+  )
+  expect not are_one_word([a, b])
 }
 
 test "filler and query words are recognized in any case" {

@@ -1,5 +1,7 @@
 // Short ways for tests to write their input.
 
+import unicode
+
 import ./corpus { Corpus, SearchResult, TermId }
 import ./result_set { ResultSet }
 
@@ -24,6 +26,15 @@ pub fn spelled(corpus: Corpus, ids: [TermId]) -> List<Text> {
     :word(name) = corpus.terms[id].key else panic("this corpus should have no families")
     name
   })
+}
+
+// All of Unicode's default ignorable code points, in runs of neighbors.
+pub fn invisible_runs() -> List<List<Char>> {
+  ranges =
+    unicode.property_ranges("Default_Ignorable_Code_Point") else panic("there's no such property")
+  ranges.chunks(2).map(range => List.filled_by(range[1] - range[0] + 1, offset => {
+    Char.of(u32(range[0] + offset)) else panic("no surrogate is ignorable")
+  }))
 }
 
 // The positions below 300 that are in a set.

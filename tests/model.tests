@@ -3,6 +3,9 @@
 
 import phrasefolders { Folder, Grouping, Match, MatchedGrouping, Options, SearchResult, WordPlace }
 import random
+import unicode
+
+import /src/samples { invisible_runs }
 
 // Few words, so that results often share phrases. They're ASCII, which keeps the model simple.
 const vocabulary: List<Text> = [
@@ -484,6 +487,52 @@ test "swapping words for others of their family changes only how phrases are spe
     options,
     language.families,
   )
+  expect without_spellings(after, language) == without_spellings(before, language)
+}
+
+// Writes some letters of these ASCII words at full width, and puts invisible characters among them.
+fn disguised(words: [Text], invisible: [Char], edit rng: random.Rng) -> List<Text> {
+  words.map(word => {
+    var letters = word.char_list().map(c => {
+      if rng.below(4) == 0 {
+        Char.of(u32(Int(c) + 0xFEE0)) else panic("this isn't ASCII")
+      } else {
+        c
+      }
+    })
+
+    for _ in 0..rng.below(3) {
+      letters.insert(rng.below(letters.size + 1), invisible[rng.below(invisible.size)])
+    }
+
+    letters.map(c => "{c}").join("")
+  })
+}
+
+fn undisguised(word: Str) -> Text {
+  unicode.nfkc(word).bytes.filter(byte => byte < 128).utf8_lossy()
+}
+
+test "invisible characters and full-width forms change only how phrases are spelled" (seed: u32) {
+  var rng = random.new(seed)
+  results = search(edit rng)
+  options = some_options(edit rng)
+  language = some_language(edit rng, 5)
+  invisible = invisible_runs().map(run => run[rng.below(run.size)])
+  before = phrasefolders.group_with_matches(results, query, filler, options, language.families)
+  var after = phrasefolders.group_with_matches(
+    results.map(item => SearchResult {
+      sentences: item.sentences.map(sentence => disguised(sentence, invisible, edit rng)),
+    }),
+    disguised(query, invisible, edit rng),
+    disguised(filler, invisible, edit rng),
+    options,
+    language.families.map(family => disguised(family, invisible, edit rng)),
+  )
+  for edit folder in after.grouping.folders {
+    folder.phrases = folder.phrases.map(phrase => phrase.map(word => undisguised(word)))
+  }
+
   expect without_spellings(after, language) == without_spellings(before, language)
 }
 
