@@ -31,7 +31,9 @@ Other: [3]
 
 A folder has `phrases` (best first), `members` (positions in `results`) and a `score`. `label()` is its best phrase. A member may be there for one of the other phrases, so show a few of them if you have room.
 
-Split the query and the filler with the tokenizer that you use for the results. Tokens are compared whole, so neither "crane?" nor "paper crane" matches "crane". Words are compared without regard to case. If a word such as your site's name is in nearly every result, add it to the filler.
+Split the query and the filler with the tokenizer that you use for the results. Tokens are compared whole, so neither "crane?" nor "paper crane" matches "crane". If a word such as your site's name is in nearly every result, add it to the filler.
+
+Wherever words are compared, case is ignored, and so are invisible characters (Unicode's default ignorable code points). The full-width forms U+FF01 to U+FF5E count as their ASCII characters, and ’ (U+2019) counts as '. A token with no letter or numeral left is punctuation. Labels are still copied letter for letter.
 
 To change a setting, pass a fourth argument such as `phrasefolders.Options { max_folders: 5 }`.
 
@@ -53,6 +55,7 @@ A phrase is *hidden* if it could be a label, `min_results` results share it, and
 - A topic that's only partly left over isn't hidden, and may get no folder, even with folders to spare. That can happen when long near copies of one page use up `max_candidates`. If so, raise it, which makes merging slower, or drop the near copies before you pass them.
 - A long name can lose either end, since a label has at most `max_words` words. "The Red Badge of Courage by Stephen Crane" may be labeled "Badge of Courage by Stephen".
 - The order of the results can change the folders, since a tie between phrases goes to the earlier one.
+- Other look-alikes stay different, such as Cyrillic "с" and Latin "c", or ‘ (U+2018) and '. So a label that has one can still look like just the query or filler.
 - Each option has a largest value, which the table gives. For no limit, pass 2^56, and not the largest Int.
 
 ## Word families
@@ -130,7 +133,7 @@ Here a *content word* is one that isn't filler, punctuation or a query word, in 
 - A short label is the first words of its label, each of them whole, with nothing added. It's never empty, and has a content word.
 - A label that doesn't fit is cut to the most words that fit and don't end in filler or punctuation. If that would leave no content word, it's cut just after its first content word instead. Only then is a short label too wide.
 
-The claims are on `group`, `group_with_matches`, `short_labels` and `Folder.label`, and src/rules.stet defines their terms. They take Stet's own libraries on trust. Two tokens are forms of one word if they're equal by `unicode.name_key`, or if the first family that lists each is the same. That key ignores case, spaces at either end, and whether an accented letter is one code point or two. Punctuation is a token whose key has no letter or numeral, and it has no family. A word is whatever you pass as one, so "the crane" as a single token isn't filler.
+The claims are on `group`, `group_with_matches`, `short_labels` and `Folder.label`, and src/rules.stet defines their terms. They take Stet's own libraries on trust. Two tokens are forms of one word if they're equal by `name_of` in src/word_keys.stet, or if the first family that lists each is the same. That name ignores case, invisible characters, the look-alikes under "Using it", spaces at either end, and whether an accented letter is one code point or two. Punctuation is a token whose name has no letter or numeral, and it has no family. A word is whatever you pass as one, so "the crane" as a single token isn't filler.
 
 ## What's only tested
 The claims don't say that the folders are good ones: a single poor folder would satisfy them. These are only tested:
@@ -138,6 +141,7 @@ The claims don't say that the folders are good ones: a single poor folder would 
 - the scores, the order of a folder's phrases, and which spelling is shown
 - which phrases merge, and that a folder and its phrases cover mostly the same results as its label
 - that the phrases and folders kept under `max_candidates` and `max_folders` are the best ones
+- what `name_of` ignores, and so that adding an invisible character to a word changes only spelling
 - that swapping a word for another of its family changes only spelling, and that the order within a family changes nothing
 
 tests/model.tests tries swapping words within their families, and compares the rest with a plain version that has no tree, on generated searches of up to 299 results, with and without families. It compares their short labels too, at every width. Examples cover the defaults in the table above, and deep and wide trees. test/large.stet checks the answers for 50,000 results, for families of 100,000 words, and for shortening labels of a million words. It prints its times, but nothing checks speed or memory.

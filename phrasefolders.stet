@@ -74,7 +74,8 @@ data Selection { drafts: List<Draft>, shared: List<Phrase> }
 
 // Sorts the results of a search into folders. `query` has the words that were searched for, and
 // `filler` has words such as "the" and "of". Split both into words just as the results were. Words
-// are compared without regard to case.
+// are compared without regard to case or invisible characters, and a full-width form or ’ counts as
+// its ASCII character.
 //
 // Each of `families` lists the forms of a word, such as "mouse" and "mice", which then count as one
 // word. A word that's in several families belongs to the first, and punctuation belongs to none.

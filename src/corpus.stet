@@ -3,7 +3,7 @@
 
 import unicode
 
-import ./word_keys { FamilyIndex, WordKey, is_punctuation }
+import ./word_keys { FamilyIndex, WordKey, is_punctuation, name_of }
 import ./rules { is_content, is_key_of, key_of }
 
 // One search result. Its title and each sentence of its summary is a list of words.
@@ -171,11 +171,11 @@ spec fn sentences_match(
     and every i in 0..sentences.size { words_match(numbered[i], sentences[i], keys, families) }
 }
 
-// This says that `name_key` returns so that a claim can have `stands_for` as its condition.
+// This says that `name_of` returns so that a claim can have `stands_for` as its condition.
 spec fn words_match(ids: [TermId], words: [Text], keys: [WordKey], families: [List<Text>]) -> Bool {
   ids.size == words.size and every i in 0..words.size {
     ids[i] < keys.size
-      and unicode.name_key(words[i]) returns _
+      and name_of(words[i]) returns _
       and keys[ids[i]] == key_of(words[i], families)
   }
 }

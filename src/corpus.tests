@@ -71,8 +71,9 @@ fn without_role(category: Str, role: Role) -> List<Int> {
   found
 }
 
-test "every letter and numeral in Unicode is a word" {
-  expect without_role(each("L", "N"), :content) == []
+test "every letter and numeral in Unicode is a word, but for the invisible Hangul fillers" {
+  expect without_role("L", :content) == [0x115F, 0x1160, 0x3164, 0xFFA0]
+  expect without_role("N", :content) == []
 }
 
 test "no punctuation, symbol, space or mark is a word, but for the iota that's written as a mark" {

@@ -6,7 +6,7 @@ import unicode
 import ./corpus { SearchResult }
 import ./folders { Folder }
 import ./matches { Match, WordPlace }
-import ./word_keys { WordKey }
+import ./word_keys { WordKey, name_of }
 
 pub spec fn lists(positions: [Size], position: Int) -> Bool {
   any listed in positions { listed == position }
@@ -210,11 +210,11 @@ pub spec fn key_of(word: Str, families: [List<Text>]) -> WordKey {
   // Nothing is this long, but a lemma would otherwise have to be told so of each of its words.
   if word.size > Size.max_items() or families.size > Size.max_items() { return :word("") }
 
-  name = unicode.name_key(word)
+  name = name_of(word)
   if family_of(name, families) is some(position) { :family(position) } else { :word(name) }
 }
 
-// The first family that lists a word, which is given in lower case. Punctuation has no family.
+// The first family that lists a word, which is given by its name. Punctuation has no family.
 pub spec fn family_of(name: Str, families: [List<Text>]) -> Int? {
   if is_only_punctuation(name) { return none }
 
@@ -222,13 +222,13 @@ pub spec fn family_of(name: Str, families: [List<Text>]) -> Int? {
 }
 
 pub spec fn is_listed(name: Str, family: [Text]) -> Bool {
-  any word in family { has_name(word) and unicode.name_key(word) == name }
+  any word in family { has_name(word) and name_of(word) == name }
 }
 
 // This is true of every word that `group` is given, since it works out each one's name. Saying so
 // lets a proof speak of every word at once.
 pub spec fn has_name(word: Str) -> Bool {
-  word.size <= Size.max_items() and unicode.name_key(word) returns _
+  word.size <= Size.max_items() and name_of(word) returns _
 }
 
 pub spec fn is_key_of(key: WordKey, words: [Text], families: [List<Text>]) -> Bool {

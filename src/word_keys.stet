@@ -4,12 +4,11 @@ import unicode
 
 import ./rules { family_of, is_listed, is_only_punctuation, key_of }
 
-// What words are compared by: the position of a word's family, or the word in lower case if it has
-// none.
+// What words are compared by: the position of a word's family, or the word's name if it has none.
 pub type WordKey = family(Size) | word(Text)
 
-// `positions` says which family each word belongs to. Its words are in lower case. Only claims
-// read `families`, which isn't a ProofOnly because proofs need to know that its sizes are limited.
+// `positions` says which family each word belongs to, by its name. Only claims read `families`,
+// which isn't a ProofOnly because proofs need to know that its sizes are limited.
 pub type FamilyIndex { positions: Map<Text, Size>, pub readonly families: [List<Text>] }
 
 pub fn FamilyIndex.new(families: [List<Text>]) -> FamilyIndex {
@@ -32,7 +31,7 @@ pub fn FamilyIndex.new(families: [List<Text>]) -> FamilyIndex {
         }
       }
 
-      name = unicode.name_key(word)
+      name = name_of(word)
       if not is_punctuation(name) and not positions.has(name) { positions[name] = position }
     }
   }
@@ -43,8 +42,30 @@ pub fn FamilyIndex.new(families: [List<Text>]) -> FamilyIndex {
 pub fn FamilyIndex.key(self, word: Str) -> WordKey {
   claim if @is_sound() { result == key_of(word, @families) }
 
-  name = unicode.name_key(word)
+  name = name_of(word)
   if @positions.get(name) is some(position) { :family(position) } else { :word(name) }
+}
+
+// Returns a word's name, which is the same whatever its case and however it was typed.
+pub fn name_of(word: Str) -> Text {
+  if word.is_ascii() { return unicode.name_key(word) }
+
+  // This has to come first, or an invisible character would keep an accent from its letter.
+  var plain = ""
+  for c in word.chars {
+    if not unicode.is_default_ignorable(c) { plain.push_char(plain_form(c)) }
+  }
+
+  unicode.name_key(plain)
+}
+
+// Returns the ASCII character for a curly apostrophe or a full-width form, and any other as it is.
+fn plain_form(c: Char) -> Char {
+  match c {
+    '’' => '\''
+    '\u{FF01}'..='\u{FF5E}' => Char(u8(Int(c) - 0xFF01 + 0x21))
+    else => c
+  }
 }
 
 // Many tokenizers keep commas and dashes as tokens, and nobody wants a folder named ",".

@@ -26,3 +26,14 @@ test "a word matches across a soft hyphen, which stays in its label" {
   expect answer.matches
     == [[Match { member: 0, phrase: 0, places }, Match { member: 1, phrase: 0, places }]]
 }
+
+test "a short label counts invisible characters, and sees through them to filler and the query" {
+  (label, width, expected) = each(
+    ("ori\u{AD}gami fox", 12, "ori\u{AD}gami fox"),
+    ("ori\u{AD}gami fox", 11, "ori\u{AD}gami"),
+    ("bird of\u{200B} prey", 10, "bird"),
+    ("ｃｒａｎｅ hire firms", 5, "ｃｒａｎｅ hire"),
+  )
+  grouping = phrasefolders.group(results_of([label, label]), ["crane"], ["of"])
+  expect phrasefolders.short_labels(grouping, ["crane"], ["of"], width) == [expected]
+}
