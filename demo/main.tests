@@ -106,3 +106,11 @@ test "C++ and C# stay apart, and a mark that stands alone stays in its label" {
   expect titles_for("C++\nC#\nC++\nC#\nrock & roll\nrock & roll", "")
     == ["rock & roll (2)", "C++ (2)", "C# (2)", "Other results (0)"]
 }
+
+test "a period between two digits doesn't end a sentence" {
+  expect shown("lifts 2.5 tons\nholds 7.5 tons", "crane")
+    == "tons (2)\n  lifts 2.5 [tons]\n  holds 7.5 [tons]\nOther results (0)\n"
+
+  expect shown("lifts 2.5 tons\nholds 2.5 tons", "crane")
+    == "2.5 tons (2)\n  lifts [2.5] [tons]\n  holds [2.5] [tons]\nOther results (0)\n"
+}
