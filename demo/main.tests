@@ -114,3 +114,13 @@ test "a period between two digits doesn't end a sentence" {
   expect shown("lifts 2.5 tons\nholds 2.5 tons", "crane")
     == "2.5 tons (2)\n  lifts [2.5] [tons]\n  holds [2.5] [tons]\nOther results (0)\n"
 }
+
+test "a number is one word however many periods it has, and a sentence can still end beside it" (
+  first: u16,
+  rest: [u16],
+) {
+  number = "{first}" + rest.map(part => ".{part}").join("")
+  end = each(". ", " .", "!", "?")
+  expect tokenize("{number} ft{end}({number}).Up.{number}{end}{number}.").sentences
+    == [[number, "ft"], [number], ["Up"], [number], [number], []]
+}
