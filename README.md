@@ -106,6 +106,8 @@ If you grouped with families, pass them here too, as `families: families`. With 
 ## The demo
 demo/main.stet has a small tokenizer and 18 results for "crane", with a few families for their words. It puts brackets around the words that matched. It can also group the lines of a file, without families.
 
+The demo is for plain English. It ends a sentence at each "!" and "?", and at each period that isn't between two digits.
+
     stet build demo/main.stet -o tmp/demo
     tmp/demo
     tmp/demo demo/cranes.txt crane cranes

@@ -17,8 +17,6 @@ const crane_families: List<List<Text>> = [
   ["tall", "tallest"],
 ]
 
-const sentence_ends = ascii_set(".!?")
-
 fn main() {
   args = Env.args()
   if args.first() is some(file) {
@@ -42,7 +40,26 @@ fn show_search(page: Str, query: Str, families: [List<Text>] = []) {
 
 // This will do for a demo, though it takes the period in "St. Louis" for the end of a sentence.
 fn tokenize(line: Str) -> SearchResult {
-  SearchResult { sentences: line.split_in(sentence_ends).map(sentence => words(sentence)) }
+  SearchResult { sentences: split_sentences(line).map(sentence => words(sentence)) }
+}
+
+fn split_sentences(line: Str) -> List<Str> {
+  var sentences = List<Str>(), start = 0
+  for (at, c) in unicode.char_indices(line) {
+    if c is '!' | '?' or (c == '.' and not is_between_digits(line[..at], line[at + 1..])) {
+      sentences.push(line[start..at])
+      start = at + 1
+    }
+  }
+
+  sentences.push(line[start..])
+  sentences
+}
+
+fn is_between_digits(before: Str, after: Str) -> Bool {
+  (_, digits_before) = unicode.split_suffix_where(before, unicode.is_digit)
+  (digits_after, _) = unicode.split_prefix_where(after, unicode.is_digit)
+  not digits_before.is_empty() and not digits_after.is_empty()
 }
 
 fn words(text: Str) -> List<Text> { unicode.words(text).map(word => Text(bare(word))) }
@@ -80,7 +97,7 @@ fn matched_words(found: Match, folder: Folder) -> Set<WordPlace> {
 // Puts brackets around the words at these places, which it counts just as `tokenize` does.
 fn marked(line: Str, places: Set<WordPlace>) -> Text {
   var output = "", rest: Str = line
-  for sentence, text in line.split_in(sentence_ends) {
+  for sentence, text in split_sentences(line) {
     for word, written in unicode.words(text) {
       (gap, after) = around(rest, written)
       output.add(gap)
