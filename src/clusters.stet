@@ -22,10 +22,10 @@ pub data Cluster {
   parts: List<Frozen<ResultSet>>,
 }
 
-// Returns a cluster of one phrase, which is in these results.
-pub fn Cluster.new(rank: Size, owners: [Size]) -> Cluster {
+// Returns a cluster of phrases that are each in exactly these results.
+pub fn Cluster.new(take ranks: List<Size>, owners: [Size]) -> Cluster {
   members = ResultSet.of(owners)
-  Cluster { ranks: [rank], members, parts: [Frozen.of(members)] }
+  Cluster { ranks, members, parts: [Frozen.of(members)] }
 }
 
 // Returns a cluster for each set of results that some phrase covers exactly, up to `limit` of them.
@@ -47,24 +47,11 @@ pub fn candidates(phrases: [Phrase], limit: Size) -> List<Cluster> {
       clusters[position].ranks.push(rank)
     } else if clusters.size < limit {
       positions[phrase.owners] = clusters.size
-      clusters.push(Cluster(rank, phrase.owners))
+      clusters.push(Cluster([rank], phrase.owners))
     }
   }
 
   clusters
-}
-
-// Returns a cluster of the phrase with this rank, and any later ones with exactly the same results.
-pub fn of_phrase(rank: Size, phrases: [Phrase]) -> Cluster {
-  proved require rank < phrases.size
-
-  owners = phrases[rank].owners
-  var cluster = Cluster(rank, owners)
-  for later in rank + 1..phrases.size {
-    if phrases[later].owners == owners { cluster.ranks.push(later) }
-  }
-
-  cluster
 }
 
 // Merges clusters that have mostly the same members. One that can't join another stays as it is, or
@@ -83,7 +70,7 @@ pub fn merge(
   for cluster in clusters {
     if not is_like_any(cluster, merged, percent) {
       merged.push(Frozen.of(cluster))
-    } else if merged_into(merged, cluster, percent, phrases) is some(grown) {
+    } else if merged_into(copy merged, cluster, percent, phrases) is some(grown) {
       merged = grown
     } else {
       refused.push(cluster)
@@ -153,9 +140,9 @@ fn Cluster.can_absorb(self, other: Cluster, percent: OverlapPercent) -> Bool {
 
 fn Cluster.absorbing(self, other: Cluster) -> Cluster {
   Cluster {
-    ranks: @ranks + other.ranks,
+    ranks: copy @ranks + copy other.ranks,
     members: @members.union(other.members),
-    parts: @parts + other.parts,
+    parts: copy @parts + copy other.parts,
   }
 }
 

@@ -2,7 +2,7 @@
 
 import bitset { BitSet }
 
-import ./clusters
+import ./clusters { Cluster }
 import ./corpus { Corpus, SearchResult }
 import ./folders { Draft }
 import ./phrases { Phrase }
@@ -23,27 +23,45 @@ pub fn uncover(
   var filed = BitSet.new(), is_subfolder = find_subfolders(shown)
   for draft in shown { filed.add_all(BitSet.of(draft.folder.members)) }
 
-  for rank, phrase in phrases {
-    if phrase.owners.any(owner => filed.has(owner)) { continue }
+  for owners, ranks in hidden_by_results(phrases, filed) {
+    // A better phrase's new folder may have some of these results.
+    if not are_left_over(owners, filed) { continue }
 
     if shown.size >= limit {
-      at = last_smaller_subfolder(shown, is_subfolder, phrase.owners.size) else continue
+      at = last_smaller_subfolder(shown, is_subfolder, owners.size) else continue
       shown.remove(at)
       is_subfolder.remove(at)
     }
 
-    shown.push(folders.from_cluster(clusters.of_phrase(rank, phrases), phrases, corpus, results))
+    shown.push(folders.from_cluster(Cluster(ranks, owners), phrases, corpus, results))
     is_subfolder.push(false)
-    filed.add_all(BitSet.of(phrase.owners))
+    filed.add_all(BitSet.of(owners))
   }
 
   shown
 }
 
+// Returns the ranks of the hidden phrases, best first, under the results that they're in.
+fn hidden_by_results(phrases: [Phrase], filed: BitSet) -> Map<List<Size>, List<Size>> {
+  var found = Map<List<Size>, List<Size>>()
+  for rank, phrase in phrases {
+    if are_left_over(phrase.owners, filed) { found.get_or_insert(phrase.owners, []).push(rank) }
+  }
+
+  found
+}
+
+fn are_left_over(owners: [Size], filed: BitSet) -> Bool {
+  not owners.any(owner => filed.has(owner))
+}
+
 // Says of each folder whether it lies wholly inside a larger one.
 fn find_subfolders(shown: [Draft]) -> List<Bool> {
   sets = shown.map(draft => BitSet.of(draft.folder.members))
-  sets.map(inner => sets.any(outer => outer.has_all(inner) and not inner.has_all(outer)))
+  shown.map(draft => {
+    members = draft.folder.members
+    sets.any(outer => members.all(member => outer.has(member)) and outer.count() > members.size)
+  })
 }
 
 fn last_smaller_subfolder(shown: [Draft], is_subfolder: [Bool], size: Size) -> Size? {

@@ -28,7 +28,7 @@ pub fn ResultSet.union(self, other: ResultSet) -> ResultSet {
     result.has(position) == (@has(position) or other.has(position))
   }
 
-  var words = @words
+  var words = copy @words
   words.grow_to(other.words.size, 0)
   for i, word in other.words { words[i] |= word }
 

@@ -1,6 +1,6 @@
 // Groups far more results than a search would return, and prints how long that took.
 
-import phrasefolders { Folder, Grouping, MatchedGrouping, SearchResult, WordPlace }
+import phrasefolders { Folder, Grouping, MatchedGrouping, Options, SearchResult, WordPlace }
 import random
 
 const result_count = 50_000
@@ -13,9 +13,9 @@ fn noise(edit rng: random.Rng) -> List<Text> {
   List.filled_by(14, _ => "word{rng.below(1 + rng.below(1 + rng.below(30_000)))}")
 }
 
-fn timed(name: Str, results: [SearchResult]) -> Grouping {
+fn timed(name: Str, results: [SearchResult], options: Options = Options {}) -> Grouping {
   start = Clock.monotonic()
-  grouping = phrasefolders.group(results, ["crane"], ["the"])
+  grouping = phrasefolders.group(results, ["crane"], ["the"], options)
   Console.print("{name}: {Clock.monotonic() - start}")
   grouping
 }
@@ -44,6 +44,22 @@ fn handles_a_copied_book() -> Bool {
   book = SearchResult { sentences: [List.filled_by(result_count * 5, index => "word{index}")] }
   [folder] = timed("a book and its copy", [book, book]).folders else return false
   folder.label() == "word0 word1 word2 word3 word4" and folder.members == [0, 1]
+}
+
+// Near copies use up the candidates, and each of the other results shares 31 phrases with its pair.
+fn uncovers_many_hidden_topics() -> Bool {
+  var rng = random.new(1)
+  copies = List.filled_by(30, number => SearchResult {
+    sentences: [List.filled_by(5000, at => if rng.below(10) == 0 { "c{number}" } else { "w{at}" })],
+  })
+
+  pairs = List.filled_by(result_count, index => SearchResult {
+    sentences: [List.filled_by(31, at => "pair{index / 2}word{at}")],
+  })
+
+  options = Options { max_folders: 5000, max_candidates: 5000 }
+  grouping = timed("many hidden topics", copies + pairs, options)
+  grouping.folders.size == 5000 and grouping.leftovers.size == result_count - 2 * 4999
 }
 
 // 100,000 words, in pairs such as "word7" and "Wörd7s".
@@ -93,6 +109,7 @@ fn main() -> u8 {
   if finds_topics_in_noise()
       and handles_one_repeated_word()
       and handles_a_copied_book()
+      and uncovers_many_hidden_topics()
       and finds_the_last_family()
       and gives_every_overlapping_place()
       and shortens_huge_labels() {
