@@ -10,7 +10,7 @@ import bitset { BitSet }
 
 import ./src/clusters
 import ./src/corpus
-import ./src/folders { Draft }
+import ./src/folders { Draft, folders_of }
 import ./src/hidden
 import ./src/labels
 import ./src/matches
@@ -301,6 +301,23 @@ fn select(
   prove are_distinct(folders_of(all), options.overlap_percent)
   limit = min(options.max_folders, options.max_candidates)
   shown = hidden.uncover(best(all, options.max_folders), limit, shared, text, results)
+  prove every phrase in shared { phrase.words.size <= options.max_words }
+  prove every draft in shown {
+    draft.is_well_formed(shared) and draft.agrees_with(shared, text, results)
+  }
+
+  prove every draft in shown {
+    every phrase in draft.folder.phrases { phrase.size <= options.max_words }
+  }
+
+  prove every draft in shown {
+    every phrase in draft.folder.phrases { folders.has_content(phrase, text) }
+  }
+
+  prove every draft in shown {
+    every phrase in draft.folder.phrases { says_something(phrase, query, filler, families) }
+  }
+
   Selection { drafts: best(shown, options.max_folders), shared }
 }
 
@@ -344,5 +361,3 @@ fn leftovers(chosen: [Folder], result_count: Size) -> List<Size> {
 
   filed.complement(result_count).list()
 }
-
-spec fn folders_of(drafts: [Draft]) -> [Folder] { drafts.map(draft => draft.folder) }

@@ -24,6 +24,9 @@ pub data Cluster {
 
 // Returns a cluster of phrases that are each in exactly these results.
 pub fn Cluster.new(take ranks: List<Size>, owners: [Size]) -> Cluster {
+  claim result.ranks == old ranks and result.parts.size == 1
+  claim every position: Int { result.members.has(position) == lists(owners, position) }
+
   members = ResultSet.of(owners)
   Cluster { ranks, members, parts: [Frozen.of(members)] }
 }
@@ -68,6 +71,9 @@ pub fn merge(
 
   var merged = List<Frozen<Cluster>>(), refused = List<Cluster>()
   for cluster in clusters {
+    invariant every other in merged { other.is_sound(phrases) }
+    invariant every other in refused { clusters.has(other) }
+
     if not is_like_any(cluster, merged, percent) {
       merged.push(Frozen.of(cluster))
     } else if merged_into(copy merged, cluster, percent, phrases) is some(grown) {
@@ -79,6 +85,8 @@ pub fn merge(
 
   // The cluster that one of these was like may since have grown to be unlike it.
   for cluster in refused {
+    invariant every other in merged { other.is_sound(phrases) }
+
     if not is_like_any(cluster, merged, percent) { merged.push(Frozen.of(cluster)) }
   }
 
@@ -122,16 +130,22 @@ fn is_like_any(cluster: Cluster, others: [Frozen<Cluster>], percent: OverlapPerc
 }
 
 fn can_join(a: Cluster, b: Cluster, percent: OverlapPercent) -> Bool {
+  proved require a.has_label() and b.has_label()
+
   if a.ranks[0] < b.ranks[0] { a.can_absorb(b, percent) } else { b.can_absorb(a, percent) }
 }
 
 fn joined(a: Cluster, b: Cluster) -> Cluster {
+  proved require a.has_label() and b.has_label()
+
   if a.ranks[0] < b.ranks[0] { a.absorbing(b) } else { b.absorbing(a) }
 }
 
 // Whether the two are alike, and this one's label is like each of the other's phrases, and like
 // the whole that they'd make.
 fn Cluster.can_absorb(self, other: Cluster, percent: OverlapPercent) -> Bool {
+  proved require @has_label()
+
   label = @parts[0]
   is_mostly_same(@members, other.members, percent)
     and other.parts.all(part => is_mostly_same(part, label, percent))
@@ -154,9 +168,11 @@ fn is_mostly_same(a: ResultSet, b: ResultSet, percent: OverlapPercent) -> Bool {
   a.count_shared(b) * 100 > max(a.count(), b.count()) * percent
 }
 
+spec fn Cluster.has_label(self) -> Bool { @ranks.size > 0 and @parts.size > 0 }
+
 // Whether the cluster has a phrase, and its members are just the results that have its phrases.
 pub spec fn Cluster.is_sound(self, phrases: [Phrase]) -> Bool {
-  @ranks.size > 0 and (every rank in @ranks { rank < phrases.size }) and every position: Int {
+  @has_label() and (every rank in @ranks { rank < phrases.size }) and every position: Int {
     @members.has(position) == any rank in @ranks { lists(phrases[rank].owners, position) }
   }
 }

@@ -48,22 +48,9 @@ pub fn from_cluster(
   proved require corpus.has_shape_of(results)
     and every phrase in phrases { phrase.is_sound(corpus) }
   proved require cluster.is_sound(phrases)
-  claim result.folder.score >= 0 and result.is_sound(phrases)
-  claim result.folder.phrases.size > 0 and result.folder.members == cluster.members.items()
-  claim is_ascending(result.folder.members)
-  claim any phrase in phrases { phrase.owners.size <= result.folder.members.size }
-
-  claim if corpus.stands_for(results) { members_fit(result.folder, results, corpus.families) }
-  claim if corpus.stands_for(results) { leaves_none_out(result.folder, results, corpus.families) }
-  claim if corpus.stands_for(results) {
-    every name in result.folder.phrases { is_quoted(name, results) and has_content(name, corpus) }
-  }
-
-  claim if corpus.stands_for(results) { result.is_named(phrases, results, corpus.families) }
-
-  claim every name in result.folder.phrases {
-    any phrase in phrases { name.size == phrase.words.size }
-  }
+  claim result.folder.members == cluster.members.items()
+  claim result.is_well_formed(phrases)
+  claim if corpus.stands_for(results) { result.agrees_with(phrases, corpus, results) }
 
   var names = List<List<Text>>(), score = 0, members = BitSet.new(), used_words = Set<TermId>()
   var listed = List<Size>()
@@ -164,6 +151,35 @@ pub spec fn Draft.is_sound(self, phrases: [Phrase]) -> Bool {
     and (every rank in @ranks { rank < phrases.size })
     and every member in @folder.members { has_place(member, @ranks, phrases) }
 }
+
+// What holds of every draft, whatever its words are.
+pub spec fn Draft.is_well_formed(self, phrases: [Phrase]) -> Bool {
+  @is_sound(phrases)
+    and @folder.score >= 0
+    and @folder.phrases.size > 0
+    and is_ascending(@folder.members)
+    and (any phrase in phrases { phrase.owners.size <= @folder.members.size })
+    and every name in @folder.phrases {
+      any phrase in phrases { name.size == phrase.words.size }
+    }
+}
+
+// Whether the folder's phrases are quoted from the results, and its members are those with one.
+pub spec fn Draft.agrees_with(
+  self,
+  phrases: [Phrase],
+  corpus: Corpus,
+  results: [SearchResult],
+) -> Bool {
+  opaque
+
+  members_fit(@folder, results, corpus.families)
+    and leaves_none_out(@folder, results, corpus.families)
+    and @is_named(phrases, results, corpus.families)
+    and every name in @folder.phrases { is_quoted(name, results) and has_content(name, corpus) }
+}
+
+pub spec fn folders_of(drafts: [Draft]) -> [Folder] { drafts.map(draft => draft.folder) }
 
 pub spec fn Draft.is_named(
   self,

@@ -2,10 +2,11 @@
 
 import bitset { BitSet }
 
-import ./clusters { Cluster }
+import ./clusters { Cluster, OverlapPercent }
 import ./corpus { Corpus, SearchResult }
-import ./folders { Draft }
+import ./folders { Draft, folders_of }
 import ./phrases { Phrase }
+import ./rules { are_distinct, lists, share_most }
 
 // Gives each hidden phrase a folder, best first. Once there are `limit` folders, a phrase can only
 // take the place of the last subfolder that has fewer results. `shown` has to be best first, and
@@ -20,10 +21,31 @@ pub fn uncover(
   corpus: Corpus,
   results: [SearchResult],
 ) -> List<Draft> {
-  var filed = BitSet.new(), is_subfolder = find_subfolders(shown)
-  for draft in shown { filed.add_all(BitSet.of(draft.folder.members)) }
+  proved require corpus.has_shape_of(results)
+    and every phrase in phrases { phrase.is_sound(corpus) }
+  claim (old shown).size <= result.size <= max((old shown).size, limit)
+  claim every draft in result { (old shown).has(draft) or draft.is_well_formed(phrases) }
+  claim every draft in result {
+    if corpus.stands_for(results) {
+      (old shown).has(draft) or draft.agrees_with(phrases, corpus, results)
+    }
+  }
 
+  claim every percent: OverlapPercent {
+    if are_distinct(folders_of(old shown), percent) { are_distinct(folders_of(result), percent) }
+  }
+
+  var filed = members_of(shown), is_subfolder = find_subfolders(shown)
   for owners, ranks in hidden_by_results(phrases, filed) {
+    invariant is_subfolder.size == shown.size
+    invariant every draft in shown {
+      every member in draft.folder.members { filed.has(member) }
+    }
+
+    invariant every percent: OverlapPercent {
+      if are_distinct(folders_of(old shown), percent) { are_distinct(folders_of(shown), percent) }
+    }
+
     // A better phrase's new folder may have some of these results.
     if not are_left_over(owners, filed) { continue }
 
@@ -33,7 +55,17 @@ pub fn uncover(
       is_subfolder.remove(at)
     }
 
-    shown.push(folders.from_cluster(Cluster(ranks, owners), phrases, corpus, results))
+    added = folders.from_cluster(Cluster(ranks, owners), phrases, corpus, results)
+    prove every draft in shown {
+      every percent: OverlapPercent {
+        not share_most(draft.folder.members, added.folder.members, percent)
+          and not share_most(added.folder.members, draft.folder.members, percent)
+      }
+    } by {
+      disjoint_are_unlike(draft.folder.members, added.folder.members, percent)
+    }
+
+    shown.push(added)
     is_subfolder.push(false)
     filed.add_all(BitSet.of(owners))
   }
@@ -41,8 +73,24 @@ pub fn uncover(
   shown
 }
 
+fn members_of(shown: [Draft]) -> BitSet {
+  claim every position: Int {
+    result.has(position) == any draft in shown { lists(draft.folder.members, position) }
+  }
+
+  var members = BitSet.new()
+  for draft in shown { members.add_all(BitSet.of(draft.folder.members)) }
+
+  members
+}
+
 // Returns the ranks of the hidden phrases, best first, under the results that they're in.
 fn hidden_by_results(phrases: [Phrase], filed: BitSet) -> Map<List<Size>, List<Size>> {
+  claim every owners, ranks in result {
+    ranks.size > 0
+      and every rank in ranks { rank < phrases.size and phrases[rank].owners == owners }
+  }
+
   var found = Map<List<Size>, List<Size>>()
   for rank, phrase in phrases {
     if are_left_over(phrase.owners, filed) { found.get_or_insert(phrase.owners, []).push(rank) }
@@ -66,10 +114,16 @@ fn find_subfolders(shown: [Draft]) -> List<Bool> {
 
 fn last_smaller_subfolder(shown: [Draft], is_subfolder: [Bool], size: Size) -> Size? {
   proved require is_subfolder.size == shown.size
+  claim if result is some(at) { at < shown.size }
 
   for at, draft in reverse shown {
     if is_subfolder[at] and draft.folder.members.size < size { return at }
   }
 
   none
+}
+
+proof fn disjoint_are_unlike(a: [Size], b: [Size], percent: OverlapPercent) {
+  require every position in a { not lists(b, position) }
+  claim not share_most(a, b, percent) and not share_most(b, a, percent)
 }
