@@ -121,6 +121,7 @@ Here a *content word* is one that isn't filler, punctuation or a query word, in 
 - No phrase crosses a sentence boundary: each is copied letter for letter from one of the sentences that you passed.
 - `label()` is the whole of a folder's first phrase, with a space between its words.
 - Every result is in a labeled folder or among the leftovers, and never in both. Members and leftovers are in the order of the input, with none repeated.
+- A folder, and each of its phrases, covers mostly the same results as its label. So by default, more than half of a folder's members have its label.
 - No two folders have mostly the same results: those that they share are at most `overlap_percent` of the larger folder. So a small folder can lie wholly inside a large one.
 - There are at most `max_folders` folders, in order of their scores.
 - There's at least one folder if `min_results` results share a content word, unless `max_folders` or `max_candidates` is 0.
@@ -141,7 +142,7 @@ The claims are on `group`, `group_with_matches`, `short_labels` and `Folder.labe
 The claims don't say that the folders are good ones: a single poor folder would satisfy them. These are only tested:
 - finding every shared phrase, and keeping filler off its ends
 - the scores, the order of a folder's phrases, and which spelling is shown
-- which phrases merge, and that a folder and its phrases cover mostly the same results as its label
+- which phrases merge, and which are left out
 - that the phrases and folders kept under `max_candidates` and `max_folders` are the best ones
 - what `name_of` ignores, and so that adding an invisible character to a word changes only spelling
 - that swapping a word for another of its family changes only spelling, and that the order within a family changes nothing

@@ -17,8 +17,8 @@ import ./src/matches
 import ./src/phrases { Phrase }
 import ./src/rules {
   are_distinct, is_ascending, is_best_cut, is_content, is_filler, key_of, is_exact, is_filed,
-  is_in_bounds, is_quoted, is_ranked, is_reading_order, leaves_none_out, length_of, lists,
-  members_fit, says_something, share_no_word,
+  is_in_bounds, is_quoted, is_ranked, is_reading_order, label_fits, leaves_none_out, length_of,
+  lists, members_fit, says_something, share_no_word,
 }
 import ./src/shared_words
 import ./src/suffix_tree
@@ -118,6 +118,11 @@ pub fn group(
   claim is_ascending(result.leftovers)
   claim every folder in result.folders {
     is_ascending(folder.members) and folder.members.size >= options.min_results
+  }
+
+  // A folder, and each of its phrases, covers mostly the same results as its label.
+  claim every folder in result.folders {
+    label_fits(folder, results, families, options.overlap_percent)
   }
 
   // No two folders have mostly the same results.
@@ -276,6 +281,10 @@ fn select(
     }
   }
 
+  claim every draft in result.drafts {
+    label_fits(draft.folder, results, families, options.overlap_percent)
+  }
+
   claim are_distinct(folders_of(result.drafts), options.overlap_percent)
   claim result.drafts.size <= options.max_folders and is_ranked(folders_of(result.drafts))
   claim if result.drafts.is_empty() and options.max_folders > 0 and options.max_candidates > 0 {
@@ -299,6 +308,7 @@ fn select(
   all = merged.map(cluster => folders.from_cluster(cluster, shared, text, results))
 
   prove are_distinct(folders_of(all), options.overlap_percent)
+  prove every draft in all { draft.is_coherent(shared, options.overlap_percent) }
   limit = min(options.max_folders, options.max_candidates)
   shown = hidden.uncover(best(all, options.max_folders), limit, shared, text, results)
   prove every phrase in shared { phrase.words.size <= options.max_words }
@@ -316,6 +326,13 @@ fn select(
 
   prove every draft in shown {
     every phrase in draft.folder.phrases { says_something(phrase, query, filler, families) }
+  }
+
+  prove every draft in shown { draft.is_coherent(shared, options.overlap_percent) }
+  prove every draft in shown {
+    label_fits(draft.folder, results, families, options.overlap_percent)
+  } by {
+    folders.coherent_label_fits(draft, shared, text, results, options.overlap_percent)
   }
 
   Selection { drafts: best(shown, options.max_folders), shared }

@@ -6,7 +6,7 @@
 
 import ./phrases { Phrase }
 import ./result_set { ResultSet }
-import ./rules { lists, share_most }
+import ./rules { is_ascending, lists, share_most }
 
 // At 100, not even two clusters with the very same members would merge.
 pub type OverlapPercent = Int where 0 <= it < 100
@@ -24,10 +24,12 @@ pub data Cluster {
 
 // Returns a cluster of phrases that are each in exactly these results.
 pub fn Cluster.new(take ranks: List<Size>, owners: [Size]) -> Cluster {
-  claim result.ranks == old ranks and result.parts.size == 1
-  claim every position: Int { result.members.has(position) == lists(owners, position) }
+  proved require is_ascending(owners)
+  claim result.ranks == old ranks and result.members.items() == owners
+  claim result.parts.size == 1 and result.parts[0].items() == owners
 
   members = ResultSet.of(owners)
+  proof same_members_sorted(members.items(), owners, (a, b) => a < b)
   Cluster { ranks, members, parts: [Frozen.of(members)] }
 }
 
@@ -35,16 +37,17 @@ pub fn Cluster.new(take ranks: List<Size>, owners: [Size]) -> Cluster {
 // The phrases have to be best first. Those with the same results count as one, so that the many
 // phrases of a copied page can't use up the limit.
 pub fn candidates(phrases: [Phrase], limit: Size) -> List<Cluster> {
-  claim every cluster in result { cluster.is_sound(phrases) }
+  proved require every phrase in phrases { phrase.owners.size > 0 and is_ascending(phrase.owners) }
+  claim every cluster in result { cluster.is_unmerged(phrases) }
   claim if phrases.size > 0 and limit > 0 { result.size > 0 }
 
   var clusters = List<Cluster>(), positions = Map<List<Size>, Size>()
   for rank, phrase in phrases {
     invariant every owners, at in positions {
-      at < clusters.size and every position: Int {
-        clusters[at].members.has(position) == lists(owners, position)
-      }
+      at < clusters.size and clusters[at].members.items() == owners
     }
+
+    invariant every cluster in clusters { cluster.is_unmerged(phrases) and cluster.ranks[0] < rank }
 
     if positions.get(phrase.owners) is some(position) {
       clusters[position].ranks.push(rank)
@@ -64,14 +67,18 @@ pub fn merge(
   percent: OverlapPercent,
   phrases: ProofOnly<List<Phrase>>,
 ) -> List<Frozen<Cluster>> {
-  proved require every cluster in clusters { cluster.is_sound(phrases) }
-  claim every cluster in result { cluster.is_sound(phrases) }
+  proved require every cluster in clusters { cluster.is_unmerged(phrases) }
+  claim every cluster in result { cluster.is_valid(phrases, percent) }
   claim are_apart(result, percent)
   claim if clusters.size > 0 { result.size > 0 }
 
+  prove every cluster in clusters { cluster.is_valid(phrases, percent) } by {
+    unmerged_is_valid(cluster, phrases, percent)
+  }
+
   var merged = List<Frozen<Cluster>>(), refused = List<Cluster>()
   for cluster in clusters {
-    invariant every other in merged { other.is_sound(phrases) }
+    invariant every other in merged { other.is_valid(phrases, percent) }
     invariant every other in refused { clusters.has(other) }
 
     if not is_like_any(cluster, merged, percent) {
@@ -85,7 +92,7 @@ pub fn merge(
 
   // The cluster that one of these was like may since have grown to be unlike it.
   for cluster in refused {
-    invariant every other in merged { other.is_sound(phrases) }
+    invariant every other in merged { other.is_valid(phrases, percent) }
 
     if not is_like_any(cluster, merged, percent) { merged.push(Frozen.of(cluster)) }
   }
@@ -102,21 +109,24 @@ fn merged_into(
   percent: OverlapPercent,
   phrases: ProofOnly<List<Phrase>>,
 ) -> List<Frozen<Cluster>>? {
-  proved require cluster.is_sound(phrases) and every other in others { other.is_sound(phrases) }
+  proved require cluster.is_valid(phrases, percent)
+    and every other in others { other.is_valid(phrases, percent) }
   proved require are_apart(others, percent)
   claim if result is some(merged) {
     are_apart(merged, percent)
       and merged.size > 0
-      and every other in merged { other.is_sound(phrases) }
+      and every other in merged { other.is_valid(phrases, percent) }
   }
 
   var position = others.size
   while is_like_any(cluster, others, percent) {
     decreases others.size
-    invariant cluster.is_sound(phrases) and every other in others { other.is_sound(phrases) }
+    invariant cluster.is_valid(phrases, percent)
+      and every other in others { other.is_valid(phrases, percent) }
     invariant are_apart(others, percent)
 
     at = try others.find_where(other => can_join(other, cluster, percent))
+    proof joined_is_valid(others[at], cluster, phrases, percent)
     cluster = joined(others.remove(at), cluster)
     position = min(position, at)
   }
@@ -172,8 +182,46 @@ spec fn Cluster.has_label(self) -> Bool { @ranks.size > 0 and @parts.size > 0 }
 
 // Whether the cluster has a phrase, and its members are just the results that have its phrases.
 pub spec fn Cluster.is_sound(self, phrases: [Phrase]) -> Bool {
-  @has_label() and (every rank in @ranks { rank < phrases.size }) and every position: Int {
-    @members.has(position) == any rank in @ranks { lists(phrases[rank].owners, position) }
+  @has_label()
+    and (every rank in @ranks { @ranks[0] <= rank < phrases.size })
+    and every position: Int {
+      @members.has(position) == any rank in @ranks { lists(phrases[rank].owners, position) }
+    }
+}
+
+// Whether each of the cluster's phrases is in all of its members, and no other result.
+pub spec fn Cluster.is_unmerged(self, phrases: [Phrase]) -> Bool {
+  owners = @members.items()
+  @has_label()
+    and owners.size > 0
+    and @parts[0].items() == owners
+    and all_cover(@ranks, owners, phrases)
+}
+
+// Whether each of these phrases is in exactly these results, and the best of them comes first.
+pub spec fn all_cover(ranks: [Size], owners: [Int], phrases: [Phrase]) -> Bool {
+  ranks.size > 0 and every rank in ranks {
+    ranks[0] <= rank < phrases.size and phrases[rank].owners == owners
+  }
+}
+
+// Whether the cluster is sound, has a part for each phrase, and is like its label throughout.
+pub spec fn Cluster.is_valid(self, phrases: [Phrase], percent: Int) -> Bool {
+  @is_sound(phrases)
+    and @parts[0].items() == phrases[@ranks[0]].owners
+    and (every rank in @ranks {
+      any part in @parts { part.items() == phrases[rank].owners }
+    })
+    and are_like_first(@ranks, @members.items(), phrases, percent)
+}
+
+// Whether the members, and the results of each of these phrases, are mostly those of the first.
+pub spec fn are_like_first(ranks: [Size], members: [Int], phrases: [Phrase], percent: Int) -> Bool {
+  if ranks.is_empty() or ranks[0] >= phrases.size { return false }
+
+  labeled = phrases[ranks[0]].owners
+  share_most(members, labeled, percent) and every rank in ranks {
+    rank < phrases.size and share_most(phrases[rank].owners, labeled, percent)
   }
 }
 
@@ -182,5 +230,62 @@ pub spec fn are_apart(clusters: [Frozen<Cluster>], percent: Int) -> Bool {
     every j, b in clusters {
       i == j or not share_most(a.members.items(), b.members.items(), percent)
     }
+  }
+}
+
+pub proof fn unmerged_is_valid(cluster: Cluster, phrases: [Phrase], percent: OverlapPercent) {
+  require cluster.is_unmerged(phrases)
+  claim cluster.is_valid(phrases, percent)
+
+  prove every position: Int {
+    cluster.members.has(position) == lists(phrases[cluster.ranks[0]].owners, position)
+  }
+
+  prove cluster.is_sound(phrases)
+
+  is_like_itself(cluster.members.items(), percent)
+}
+
+proof fn is_like_itself(positions: [Int], percent: OverlapPercent) {
+  require positions.size > 0
+  claim share_most(positions, positions, percent)
+}
+
+proof fn joined_is_valid(a: Cluster, b: Cluster, phrases: [Phrase], percent: OverlapPercent) {
+  require a.is_valid(phrases, percent), b.is_valid(phrases, percent), can_join(a, b, percent)
+  claim if joined(a, b) returns both { both.is_valid(phrases, percent) }
+
+  if joined(a, b) returns both {
+    if a.ranks[0] < b.ranks[0] {
+      sum_is_valid(a, b, both, phrases, percent)
+    } else {
+      sum_is_valid(b, a, both, phrases, percent)
+    }
+  }
+}
+
+proof fn sum_is_valid(
+  better: Cluster,
+  worse: Cluster,
+  both: Cluster,
+  phrases: [Phrase],
+  percent: OverlapPercent,
+) {
+  require better.is_valid(phrases, percent), worse.is_valid(phrases, percent)
+  require better.ranks[0] <= worse.ranks[0]
+  require both.ranks == better.ranks + worse.ranks,
+    identical(both.parts, better.parts + worse.parts)
+  require every position: Int {
+    both.members.has(position) == (better.members.has(position) or worse.members.has(position))
+  }
+
+  require every part in worse.parts { share_most(part.items(), better.parts[0].items(), percent) }
+  require share_most(both.members.items(), better.parts[0].items(), percent)
+  claim both.is_valid(phrases, percent)
+
+  prove every i, part in worse.parts { both.parts[better.parts.size + i].items() == part.items() }
+  prove every i, part in better.parts { both.parts[i].items() == part.items() }
+  prove every rank in worse.ranks {
+    share_most(phrases[rank].owners, phrases[better.ranks[0]].owners, percent)
   }
 }

@@ -7,7 +7,7 @@ import ./corpus { Corpus, Place, SearchResult, TermId }
 import ./phrases { Phrase, max_weight }
 import ./rules {
   begins_at, contains, contains_any, is_ascending, is_quoted, key_of, leaves_none_out, matches_at,
-  members_fit,
+  members_fit, label_fits, results_with,
 }
 
 pub data Folder {
@@ -50,6 +50,8 @@ pub fn from_cluster(
   proved require cluster.is_sound(phrases)
   claim result.folder.members == cluster.members.items()
   claim result.is_well_formed(phrases)
+  claim result.ranks.first() == cluster.ranks[0]
+    and every rank in result.ranks { cluster.ranks.has(rank) }
   claim if corpus.stands_for(results) { result.agrees_with(phrases, corpus, results) }
 
   var names = List<List<Text>>(), score = 0, members = BitSet.new(), used_words = Set<TermId>()
@@ -75,6 +77,8 @@ pub fn from_cluster(
       if members.has(member) { has_place(member, listed, phrases) }
     }
 
+    invariant listed.is_empty() or listed[0] == ranks[0]
+    invariant every at in listed { cluster.ranks.has(at) }
     invariant names.size > 0 or (done == 0 and used_words.is_empty())
     invariant every member: Int {
       if corpus.stands_for(results) and members.has(member) {
@@ -89,7 +93,10 @@ pub fn from_cluster(
     }
 
     invariant every i, at in listed {
-      if corpus.stands_for(results) { is_name_of(names[i], phrases[at], results, corpus.families) }
+      if corpus.stands_for(results) {
+        is_name_of(names[i], phrases[at], results, corpus.families)
+          and results_with(names[i], results, corpus.families) == phrases[at].owners
+      }
     }
 
     phrase = phrases[rank]
@@ -102,7 +109,10 @@ pub fn from_cluster(
 
     name = usual_spelling(phrase, results)
     proof {
-      if corpus.stands_for(results) { spelling_names_phrase(name, phrase, corpus, results) }
+      if corpus.stands_for(results) {
+        spelling_names_phrase(name, phrase, corpus, results)
+        owners_are_results_with(name, phrase.owners, results, corpus.families)
+      }
     }
 
     names.push(name)
@@ -176,7 +186,14 @@ pub spec fn Draft.agrees_with(
   members_fit(@folder, results, corpus.families)
     and leaves_none_out(@folder, results, corpus.families)
     and @is_named(phrases, results, corpus.families)
+    and (every i, rank in @ranks {
+      results_with(@folder.phrases[i], results, corpus.families) == phrases[rank].owners
+    })
     and every name in @folder.phrases { is_quoted(name, results) and has_content(name, corpus) }
+}
+
+pub spec fn Draft.is_coherent(self, phrases: [Phrase], percent: Int) -> Bool {
+  clusters.are_like_first(@ranks, @folder.members, phrases, percent)
 }
 
 pub spec fn folders_of(drafts: [Draft]) -> [Folder] { drafts.map(draft => draft.folder) }
@@ -232,6 +249,39 @@ spec fn has_room(results: [SearchResult], place: Place, size: Int) -> Bool {
 spec fn is_written_at(results: [SearchResult], place: Place, size: Int, name: [Text]) -> Bool {
   has_room(results, place, size)
     and name == results[place.owner].sentences[place.sentence][place.start..place.start + size]
+}
+
+pub proof fn coherent_label_fits(
+  draft: Draft,
+  phrases: [Phrase],
+  corpus: Corpus,
+  results: [SearchResult],
+  percent: Int,
+) {
+  require draft.agrees_with(phrases, corpus, results), draft.is_coherent(phrases, percent)
+  claim label_fits(draft.folder, results, corpus.families, percent)
+}
+
+proof fn owners_are_results_with(
+  name: [Text],
+  owners: [Size],
+  results: [SearchResult],
+  families: [List<Text>],
+) {
+  require is_ascending(owners)
+  require every owner in owners {
+    owner < results.size and contains(results[owner], name, families)
+  }
+
+  require every position, item in results {
+    if contains(item, name, families) { owners.has(position) }
+  }
+
+  claim results_with(name, results, families) == owners
+
+  prove every owner in owners { results_with(name, results, families).has(owner) }
+
+  same_members_sorted(results_with(name, results, families), owners, (a, b) => a < b)
 }
 
 // The phrase has the same terms at all of its places, so the words at any one of them match the

@@ -2,7 +2,7 @@
 
 import bitset { BitSet }
 
-import ./clusters { Cluster, OverlapPercent }
+import ./clusters { Cluster, OverlapPercent, all_cover }
 import ./corpus { Corpus, SearchResult }
 import ./folders { Draft, folders_of }
 import ./phrases { Phrase }
@@ -31,6 +31,10 @@ pub fn uncover(
     }
   }
 
+  claim every draft in result {
+    (old shown).has(draft) or every percent: OverlapPercent { draft.is_coherent(phrases, percent) }
+  }
+
   claim every percent: OverlapPercent {
     if are_distinct(folders_of(old shown), percent) { are_distinct(folders_of(result), percent) }
   }
@@ -55,22 +59,43 @@ pub fn uncover(
       is_subfolder.remove(at)
     }
 
-    added = folders.from_cluster(Cluster(ranks, owners), phrases, corpus, results)
-    prove every draft in shown {
-      every percent: OverlapPercent {
-        not share_most(draft.folder.members, added.folder.members, percent)
-          and not share_most(added.folder.members, draft.folder.members, percent)
-      }
-    } by {
-      disjoint_are_unlike(draft.folder.members, added.folder.members, percent)
-    }
-
+    added = own_folder(ranks, owners, phrases, corpus, results)
+    proof stay_distinct(shown, added)
     shown.push(added)
     is_subfolder.push(false)
     filed.add_all(BitSet.of(owners))
   }
 
   shown
+}
+
+// Makes a folder of phrases that are each in exactly these results.
+fn own_folder(
+  ranks: [Size],
+  owners: [Size],
+  phrases: [Phrase],
+  corpus: Corpus,
+  results: [SearchResult],
+) -> Draft {
+  proved require corpus.has_shape_of(results)
+    and every phrase in phrases { phrase.is_sound(corpus) }
+  proved require all_cover(ranks, owners, phrases)
+  claim result.folder.members == owners and owners.size > 0 and result.is_well_formed(phrases)
+  claim if corpus.stands_for(results) { result.agrees_with(phrases, corpus, results) }
+  claim every percent: OverlapPercent { result.is_coherent(phrases, percent) }
+
+  spec label = phrases[ranks[0]]
+  prove label.owners.has(label.places[0].owner)
+
+  cluster = Cluster(ranks, owners)
+  prove cluster.is_unmerged(phrases)
+  proof clusters.unmerged_is_valid(cluster, phrases, 0)
+  draft = folders.from_cluster(cluster, phrases, corpus, results)
+  prove every percent: OverlapPercent { draft.is_coherent(phrases, percent) } by {
+    clusters.unmerged_is_valid(cluster, phrases, percent)
+  }
+
+  draft
 }
 
 fn members_of(shown: [Draft]) -> BitSet {
@@ -86,13 +111,12 @@ fn members_of(shown: [Draft]) -> BitSet {
 
 // Returns the ranks of the hidden phrases, best first, under the results that they're in.
 fn hidden_by_results(phrases: [Phrase], filed: BitSet) -> Map<List<Size>, List<Size>> {
-  claim every owners, ranks in result {
-    ranks.size > 0
-      and every rank in ranks { rank < phrases.size and phrases[rank].owners == owners }
-  }
+  claim every owners, ranks in result { all_cover(ranks, owners, phrases) }
 
   var found = Map<List<Size>, List<Size>>()
   for rank, phrase in phrases {
+    invariant every owners, ranks in found { all_cover(ranks, owners, phrases) and ranks[0] < rank }
+
     if are_left_over(phrase.owners, filed) { found.get_or_insert(phrase.owners, []).push(rank) }
   }
 
@@ -121,6 +145,25 @@ fn last_smaller_subfolder(shown: [Draft], is_subfolder: [Bool], size: Size) -> S
   }
 
   none
+}
+
+proof fn stay_distinct(shown: [Draft], added: Draft) {
+  require every draft in shown {
+    every member in draft.folder.members { not lists(added.folder.members, member) }
+  }
+
+  claim every percent: OverlapPercent {
+    if are_distinct(folders_of(shown), percent) {
+      are_distinct(folders_of(shown + [added]), percent)
+    }
+  } by {
+    prove every draft in shown {
+      not share_most(draft.folder.members, added.folder.members, percent)
+        and not share_most(added.folder.members, draft.folder.members, percent)
+    } by {
+      disjoint_are_unlike(draft.folder.members, added.folder.members, percent)
+    }
+  }
 }
 
 proof fn disjoint_are_unlike(a: [Size], b: [Size], percent: OverlapPercent) {

@@ -41,6 +41,36 @@ pub spec fn are_distinct(folders: [Folder], percent: Int) -> Bool {
   }
 }
 
+// Whether the folder, and each of its phrases, covers mostly the same results as its label.
+pub spec fn label_fits(
+  folder: Folder,
+  results: [SearchResult],
+  families: [List<Text>],
+  percent: Int,
+) -> Bool {
+  opaque
+
+  label = folder.phrases.first() else return false
+  labeled = results_with(label, results, families)
+  share_most(folder.members, labeled, percent) and every phrase in folder.phrases {
+    share_most(results_with(phrase, results, families), labeled, percent)
+  }
+}
+
+// The positions of the results that contain a phrase.
+pub spec fn results_with(phrase: [Text], results: [SearchResult], families: [List<Text>]) -> [Int] {
+  opaque
+
+  claim every position: Int {
+    result.has(position)
+      == (0 <= position < results.size and contains(results[position], phrase, families))
+  }
+
+  claim result.strictly_sorted((a, b) => a < b)
+
+  range_list(0, results.size).filter(position => contains(results[position], phrase, families))
+}
+
 // Whether each member is one of the results, and contains one of the phrases.
 pub spec fn members_fit(folder: Folder, results: [SearchResult], families: [List<Text>]) -> Bool {
   every member in folder.members {
