@@ -124,6 +124,7 @@ Here a *content word* is one that isn't filler, punctuation or a query word, in 
 - A folder, and each of its phrases, covers mostly the same results as its label. So by default, more than half of a folder's members have its label.
 - No two folders have mostly the same results: those that they share are at most `overlap_percent` of the larger folder. So a small folder can lie wholly inside a large one.
 - There are at most `max_folders` folders, in order of their scores.
+- Of the shared phrases that were found, including those beyond `max_candidates`, none is hidden while there are fewer folders than both `max_folders` and `max_candidates`, or while a folder with fewer results lies wholly inside another. Finding them all is only tested.
 - There's at least one folder if `min_results` results share a content word, unless `max_folders` or `max_candidates` is 0.
 
 `group_with_matches` always returns too, with the same grouping as `group`. In its matches:
@@ -136,14 +137,14 @@ Here a *content word* is one that isn't filler, punctuation or a query word, in 
 - A short label is the first words of its label, each of them whole, with nothing added. It's never empty, and has a content word.
 - A label that doesn't fit is cut to the most words that fit and don't end in filler or punctuation. If that would leave no content word, it's cut just after its first content word instead. Only then is a short label too wide.
 
-The claims are on `group`, `group_with_matches`, `short_labels` and `Folder.label`, and src/rules.stet defines their terms. They take Stet's own libraries on trust. Two tokens are forms of one word if they're equal by `name_of` in src/word_keys.stet, or if the first family that lists each is the same. That name ignores case, invisible characters, the look-alikes under "Using it", spaces at either end, and whether an accented letter is one code point or two. Punctuation is a token whose name has no letter or numeral, and it has no family. A word is whatever you pass as one, so "the crane" as a single token isn't filler.
+The claims are on `group`, `group_with_matches`, `short_labels` and `Folder.label`, and src/rules.stet defines their terms. The one about hidden phrases is on `select`, which chooses the folders for `group`. They take Stet's own libraries on trust. Two tokens are forms of one word if they're equal by `name_of` in src/word_keys.stet, or if the first family that lists each is the same. That name ignores case, invisible characters, the look-alikes under "Using it", spaces at either end, and whether an accented letter is one code point or two. Punctuation is a token whose name has no letter or numeral, and it has no family. A word is whatever you pass as one, so "the crane" as a single token isn't filler.
 
 ## What's only tested
-The claims don't say that the folders are good ones: a single poor folder would satisfy them. These are only tested:
+The claims don't say that the folders are the best ones. These are only tested:
 - finding every shared phrase, and keeping filler off its ends
 - the scores, the order of a folder's phrases, and which spelling is shown
 - which phrases merge, and which are left out
-- that the phrases and folders kept under `max_candidates` and `max_folders` are the best ones
+- that the phrases and folders kept under `max_candidates` and `max_folders` are the best ones, and which subfolder gives way to which hidden phrase
 - what `name_of` ignores, and so that adding an invisible character to a word changes only spelling
 - that swapping a word for another of its family changes only spelling, and that the order within a family changes nothing
 

@@ -285,6 +285,16 @@ fn select(
     label_fits(draft.folder, results, families, options.overlap_percent)
   }
 
+  // No phrase is hidden while both limits leave room, or while a folder with fewer results lies
+  // wholly inside another.
+  claim every phrase in result.shared {
+    hidden.is_fairly_treated(
+      phrase.owners,
+      result.drafts,
+      min(options.max_folders, options.max_candidates),
+    )
+  }
+
   claim are_distinct(folders_of(result.drafts), options.overlap_percent)
   claim result.drafts.size <= options.max_folders and is_ranked(folders_of(result.drafts))
   claim if result.drafts.is_empty() and options.max_folders > 0 and options.max_candidates > 0 {
@@ -348,6 +358,10 @@ fn best(take all: List<Draft>, count: Size) -> List<Draft> {
   proved require every draft in all { draft.folder.score >= 0 and draft.ranks.size > 0 }
   claim result.size == min(count, (old all).size) and is_ranked(folders_of(result))
   claim every draft in result { (old all).has(draft) }
+
+  claim if (old all).size <= count {
+    every draft in old all { result.has(draft) }
+  }
 
   // No folder is dropped for one with a lower score.
   claim every draft in old all {

@@ -6,7 +6,7 @@ import ./clusters { Cluster, OverlapPercent, all_cover }
 import ./corpus { Corpus, SearchResult }
 import ./folders { Draft, folders_of }
 import ./phrases { Phrase }
-import ./rules { are_distinct, lists, share_most }
+import ./rules { are_distinct, is_ascending, lists, share_most }
 
 // Gives each hidden phrase a folder, best first. Once there are `limit` folders, a phrase can only
 // take the place of the last subfolder that has fewer results. `shown` has to be best first, and
@@ -23,6 +23,11 @@ pub fn uncover(
 ) -> List<Draft> {
   proved require corpus.has_shape_of(results)
     and every phrase in phrases { phrase.is_sound(corpus) }
+  proved require every draft in shown {
+    is_ascending(draft.folder.members) and draft.folder.members.size > 0
+  }
+
+  claim every phrase in phrases { is_fairly_treated(phrase.owners, result, limit) }
   claim (old shown).size <= result.size <= max((old shown).size, limit)
   claim every draft in result { (old shown).has(draft) or draft.is_well_formed(phrases) }
   claim every draft in result {
@@ -40,10 +45,13 @@ pub fn uncover(
   }
 
   var filed = members_of(shown), is_subfolder = find_subfolders(shown)
-  for owners, ranks in hidden_by_results(phrases, filed) {
-    invariant is_subfolder.size == shown.size
-    invariant every draft in shown {
-      every member in draft.folder.members { filed.has(member) }
+  hidden = hidden_by_results(phrases, filed)
+  for owners, ranks in hidden {
+    invariant are_current(shown, is_subfolder, filed)
+    invariant every phrase in phrases {
+      if are_left_over(phrase.owners, filed) and not _rest.has(phrase.owners) {
+        shown.size >= limit and none_is_smaller(shown, is_subfolder, phrase.owners.size)
+      }
     }
 
     invariant every percent: OverlapPercent {
@@ -55,15 +63,18 @@ pub fn uncover(
 
     if shown.size >= limit {
       at = last_smaller_subfolder(shown, is_subfolder, owners.size) else continue
+      proof subfolder_is_not_missed(shown, is_subfolder, filed, at)
       shown.remove(at)
       is_subfolder.remove(at)
     }
 
     added = own_folder(ranks, owners, phrases, corpus, results)
     proof stay_distinct(shown, added)
+    spec filed_before = filed
+    filed.add_all(BitSet.of(owners))
+    proof new_folder_stands_alone(shown, is_subfolder, filed_before, added, filed)
     shown.push(added)
     is_subfolder.push(false)
-    filed.add_all(BitSet.of(owners))
   }
 
   shown
@@ -99,9 +110,7 @@ fn own_folder(
 }
 
 fn members_of(shown: [Draft]) -> BitSet {
-  claim every position: Int {
-    result.has(position) == any draft in shown { lists(draft.folder.members, position) }
-  }
+  claim every position: Int { result.has(position) == is_shown(position, shown) }
 
   var members = BitSet.new()
   for draft in shown { members.add_all(BitSet.of(draft.folder.members)) }
@@ -112,6 +121,9 @@ fn members_of(shown: [Draft]) -> BitSet {
 // Returns the ranks of the hidden phrases, best first, under the results that they're in.
 fn hidden_by_results(phrases: [Phrase], filed: BitSet) -> Map<List<Size>, List<Size>> {
   claim every owners, ranks in result { all_cover(ranks, owners, phrases) }
+  claim every phrase in phrases {
+    if are_left_over(phrase.owners, filed) { result.has(phrase.owners) }
+  }
 
   var found = Map<List<Size>, List<Size>>()
   for rank, phrase in phrases {
@@ -129,22 +141,109 @@ fn are_left_over(owners: [Size], filed: BitSet) -> Bool {
 
 // Says of each folder whether it lies wholly inside a larger one.
 fn find_subfolders(shown: [Draft]) -> List<Bool> {
-  sets = shown.map(draft => BitSet.of(draft.folder.members))
+  proved require every draft in shown { is_ascending(draft.folder.members) }
+  claim result.size == shown.size
+  claim every at, draft in shown { result[at] == lies_in_another(draft, shown) }
+
+  sized = shown.map(draft => (draft.folder.members.size, BitSet.of(draft.folder.members)))
   shown.map(draft => {
-    members = draft.folder.members
-    sets.any(outer => members.all(member => outer.has(member)) and outer.count() > members.size)
+    inner = draft.folder.members
+    sized.any(((size, outer)) => inner.size < size and inner.all(member => outer.has(member)))
   })
 }
 
 fn last_smaller_subfolder(shown: [Draft], is_subfolder: [Bool], size: Size) -> Size? {
   proved require is_subfolder.size == shown.size
-  claim if result is some(at) { at < shown.size }
+  claim if result is some(at) {
+    at < shown.size and is_subfolder[at]
+  } else {
+    none_is_smaller(shown, is_subfolder, size)
+  }
 
   for at, draft in reverse shown {
     if is_subfolder[at] and draft.folder.members.size < size { return at }
   }
 
   none
+}
+
+// Whether a phrase in these results is hidden only if there are `limit` folders, and none with
+// fewer results lies wholly inside another.
+pub spec fn is_fairly_treated(owners: [Size], shown: [Draft], limit: Int) -> Bool {
+  (any owner in owners { is_shown(owner, shown) })
+    or (shown.size >= limit and every draft in shown {
+      draft.folder.members.size >= owners.size or not lies_in_another(draft, shown)
+    })
+}
+
+pub spec fn is_shown(position: Int, shown: [Draft]) -> Bool {
+  any draft in shown { lists(draft.folder.members, position) }
+}
+
+// No two folders have the same members, so the other is always larger.
+pub spec fn lies_in_another(draft: Draft, shown: [Draft]) -> Bool {
+  any other in shown { lies_in(draft.folder.members, other.folder.members) }
+}
+
+pub spec fn lies_in(inner: [Size], outer: [Size]) -> Bool {
+  inner.size < outer.size and every position in inner { lists(outer, position) }
+}
+
+// Whether `is_subfolder` and `filed` are true of these folders.
+spec fn are_current(shown: [Draft], is_subfolder: [Bool], filed: BitSet) -> Bool {
+  is_subfolder.size == shown.size
+    and (every at, draft in shown { is_subfolder[at] == lies_in_another(draft, shown) })
+    and (every position: Int { filed.has(position) == is_shown(position, shown) })
+    and every draft in shown { draft.folder.members.size > 0 }
+}
+
+spec fn none_is_smaller(shown: [Draft], is_subfolder: [Bool], size: Int) -> Bool {
+  is_subfolder.size == shown.size
+    and every at, draft in shown { draft.folder.members.size >= size or not is_subfolder[at] }
+}
+
+proof fn subfolder_is_not_missed(shown: [Draft], is_subfolder: [Bool], filed: BitSet, at: Size) {
+  require are_current(shown, is_subfolder, filed), at < shown.size, is_subfolder[at]
+  claim are_current(shown.without(at), is_subfolder.without(at), filed)
+
+  // The folder around it stays, and holds whatever it held.
+  inner = shown[at].folder.members
+  around = shown.find_where(other => lies_in(inner, other.folder.members)) else return
+  rest = shown.without(at)
+  prove lies_in(inner, rest[if around < at { around } else { around - 1 }].folder.members)
+  prove every i, draft in shown {
+    i == at or rest[if i < at { i } else { i - 1 }] == draft
+  }
+
+  prove every position: Int { is_shown(position, rest) == is_shown(position, shown) }
+  prove every draft in rest {
+    lies_in_another(draft, rest) == lies_in_another(draft, shown)
+  }
+}
+
+proof fn new_folder_stands_alone(
+  shown: [Draft],
+  is_subfolder: [Bool],
+  filed: BitSet,
+  added: Draft,
+  grown: BitSet,
+) {
+  require are_current(shown, is_subfolder, filed), added.folder.members.size > 0
+  require every member in added.folder.members { not filed.has(member) }
+  require every position: Int {
+    grown.has(position) == (filed.has(position) or lists(added.folder.members, position))
+  }
+
+  claim are_current(shown + [added], is_subfolder + [false], grown)
+
+  members = added.folder.members
+  prove every draft in shown {
+    not lists(draft.folder.members, members[0]) and not lists(members, draft.folder.members[0])
+  }
+
+  prove every draft in shown {
+    not lies_in(draft.folder.members, members) and not lies_in(members, draft.folder.members)
+  }
 }
 
 proof fn stay_distinct(shown: [Draft], added: Draft) {
