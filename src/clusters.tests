@@ -1,3 +1,5 @@
+import random
+
 import ./samples { listed }
 
 fn phrases_in(owner_lists: [List<Size>]) -> List<Phrase> {
@@ -66,4 +68,17 @@ test "a phrase that couldn't join a cluster gets its own, if that grows unlike i
 test "a phrase that is like two clusters joins the better one" {
   expect merged([[0, 1, 2], [2, 3, 4], [1, 2, 3]])
     == ["phrases [0, 2] in [0, 1, 2, 3]", "phrases [1] in [2, 3, 4]"]
+}
+
+test "a phrase is in one cluster, or else it's like one" (seed: u32, percent: OverlapPercent) {
+  var rng = random.new(seed)
+  shared = phrases_in(List.filled_by(rng.below(40), _ => {
+    Set.of(List.filled_by(1 + rng.below(12), _ => Size(rng.below(12)))).keys().sorted()
+  }))
+
+  kept = merge(candidates(shared, 100), percent, proof_only(shared))
+  for rank, phrase in shared {
+    homes = kept.count(cluster => cluster.ranks.has(rank))
+    expect homes == 1 or (homes == 0 and is_like_any(Cluster([rank], phrase.owners), kept, percent))
+  }
 }
