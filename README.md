@@ -148,7 +148,7 @@ The claims don't say that the folders are the best ones. These are only tested:
 - what `name_of` ignores, and so that adding an invisible character to a word changes only spelling
 - that swapping a word for another of its family changes only spelling, and that the order within a family changes nothing
 
-tests/model.tests tries swapping words within their families, and compares the rest with a plain version that has no tree, on generated searches of up to 299 results, with and without families. It compares their short labels too, at every width. Examples cover the defaults in the table above, and deep and wide trees. test/large.stet checks the answers for 50,000 results, for families of 100,000 words, and for shortening labels of a million words. It prints its times, but nothing checks speed or memory.
+tests/model.tests tries swapping words within their families and disguising them with invisible and full-width characters, and compares the rest with a plain version that has no tree, on generated searches of up to 299 results, with and without families. It compares their short labels too, at every width. Examples cover the defaults in the table above, and deep and wide trees. test/large.stet checks the answers for 50,000 results, for thousands of hidden topics, for families of 100,000 words, and for shortening labels of a million words. It prints its times, but nothing checks speed or memory.
 
 test/importer.sh runs the first example above in a new project. slow/importer_proof.sh proves that a program which says `must not panic` can use the package, matches and short labels included. It takes over a minute, so the gate doesn't run it. The demo's tokenizer and its marks are only tested.
 

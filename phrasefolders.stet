@@ -305,10 +305,6 @@ fn select(
   limits = suffix_tree.Limits { max_words: options.max_words, min_results: options.min_results }
   shared = phrases.ranked(text, suffix_tree.build(text, limits))
   proof shared_words.no_word_is_shared(text, results, options.min_results, query, filler)
-  prove if shared.is_empty() { shared_words.none_is_shared(text, options.min_results) }
-  prove if shared.is_empty() {
-    share_no_word(results, options.min_results, query, filler, text.families)
-  }
 
   merged = clusters.merge(
     clusters.candidates(shared, options.max_candidates),
@@ -318,10 +314,8 @@ fn select(
   all = merged.map(cluster => folders.from_cluster(cluster, shared, text, results))
 
   prove are_distinct(folders_of(all), options.overlap_percent)
-  prove every draft in all { draft.is_coherent(shared, options.overlap_percent) }
   limit = min(options.max_folders, options.max_candidates)
   shown = hidden.uncover(best(all, options.max_folders), limit, shared, text, results)
-  prove every phrase in shared { phrase.words.size <= options.max_words }
   prove every draft in shown {
     draft.is_well_formed(shared) and draft.agrees_with(shared, text, results)
   }

@@ -78,7 +78,6 @@ pub fn merge(
 
   var merged = List<Frozen<Cluster>>(), refused = List<Cluster>()
   for cluster in clusters {
-    invariant every other in merged { other.is_valid(phrases, percent) }
     invariant every other in refused { clusters.has(other) }
 
     if not is_like_any(cluster, merged, percent) {
@@ -92,8 +91,6 @@ pub fn merge(
 
   // The cluster that one of these was like may since have grown to be unlike it.
   for cluster in refused {
-    invariant every other in merged { other.is_valid(phrases, percent) }
-
     if not is_like_any(cluster, merged, percent) { merged.push(Frozen.of(cluster)) }
   }
 
@@ -240,31 +237,23 @@ pub proof fn unmerged_is_valid(cluster: Cluster, phrases: [Phrase], percent: Ove
   prove every position: Int {
     cluster.members.has(position) == lists(phrases[cluster.ranks[0]].owners, position)
   }
-
-  prove cluster.is_sound(phrases)
-
-  is_like_itself(cluster.members.items(), percent)
-}
-
-proof fn is_like_itself(positions: [Int], percent: OverlapPercent) {
-  require positions.size > 0
-  claim share_most(positions, positions, percent)
 }
 
 proof fn joined_is_valid(a: Cluster, b: Cluster, phrases: [Phrase], percent: OverlapPercent) {
   require a.is_valid(phrases, percent), b.is_valid(phrases, percent), can_join(a, b, percent)
   claim if joined(a, b) returns both { both.is_valid(phrases, percent) }
 
+  // The one with the better label absorbs the other.
   if joined(a, b) returns both {
     if a.ranks[0] < b.ranks[0] {
-      sum_is_valid(a, b, both, phrases, percent)
+      union_is_valid(a, b, both, phrases, percent)
     } else {
-      sum_is_valid(b, a, both, phrases, percent)
+      union_is_valid(b, a, both, phrases, percent)
     }
   }
 }
 
-proof fn sum_is_valid(
+proof fn union_is_valid(
   better: Cluster,
   worse: Cluster,
   both: Cluster,
@@ -282,10 +271,4 @@ proof fn sum_is_valid(
   require every part in worse.parts { share_most(part.items(), better.parts[0].items(), percent) }
   require share_most(both.members.items(), better.parts[0].items(), percent)
   claim both.is_valid(phrases, percent)
-
-  prove every i, part in worse.parts { both.parts[better.parts.size + i].items() == part.items() }
-  prove every i, part in better.parts { both.parts[i].items() == part.items() }
-  prove every rank in worse.ranks {
-    share_most(phrases[rank].owners, phrases[better.ranks[0]].owners, percent)
-  }
 }

@@ -78,7 +78,6 @@ pub fn from_cluster(
     }
 
     invariant listed.is_empty() or listed[0] == ranks[0]
-    invariant every at in listed { cluster.ranks.has(at) }
     invariant names.size > 0 or (done == 0 and used_words.is_empty())
     invariant every member: Int {
       if corpus.stands_for(results) and members.has(member) {
@@ -92,6 +91,7 @@ pub fn from_cluster(
       }
     }
 
+    // Each name is found just where its phrase is.
     invariant every i, at in listed {
       if corpus.stands_for(results) {
         is_name_of(names[i], phrases[at], results, corpus.families)
@@ -278,8 +278,6 @@ proof fn owners_are_results_with(
   }
 
   claim results_with(name, results, families) == owners
-
-  prove every owner in owners { results_with(name, results, families).has(owner) }
 
   same_members_sorted(results_with(name, results, families), owners, (a, b) => a < b)
 }

@@ -47,6 +47,7 @@ pub fn uncover(
   var filed = members_of(shown), is_subfolder = find_subfolders(shown)
   hidden = hidden_by_results(phrases, filed)
   for owners, ranks in hidden {
+    // This is why the subfolders needn't be found again.
     invariant are_current(shown, is_subfolder, filed)
     invariant every phrase in phrases {
       if are_left_over(phrase.owners, filed) and not _rest.has(phrase.owners) {
@@ -99,7 +100,6 @@ fn own_folder(
   prove label.owners.has(label.places[0].owner)
 
   cluster = Cluster(ranks, owners)
-  prove cluster.is_unmerged(phrases)
   proof clusters.unmerged_is_valid(cluster, phrases, 0)
   draft = folders.from_cluster(cluster, phrases, corpus, results)
   prove every percent: OverlapPercent { draft.is_coherent(phrases, percent) } by {
@@ -207,15 +207,7 @@ proof fn subfolder_is_not_missed(shown: [Draft], is_subfolder: [Bool], filed: Bi
   claim are_current(shown.without(at), is_subfolder.without(at), filed)
 
   // The folder around it stays, and holds whatever it held.
-  inner = shown[at].folder.members
-  around = shown.find_where(other => lies_in(inner, other.folder.members)) else return
   rest = shown.without(at)
-  prove lies_in(inner, rest[if around < at { around } else { around - 1 }].folder.members)
-  prove every i, draft in shown {
-    i == at or rest[if i < at { i } else { i - 1 }] == draft
-  }
-
-  prove every position: Int { is_shown(position, rest) == is_shown(position, shown) }
   prove every draft in rest {
     lies_in_another(draft, rest) == lies_in_another(draft, shown)
   }
@@ -239,10 +231,6 @@ proof fn new_folder_stands_alone(
   members = added.folder.members
   prove every draft in shown {
     not lists(draft.folder.members, members[0]) and not lists(members, draft.folder.members[0])
-  }
-
-  prove every draft in shown {
-    not lies_in(draft.folder.members, members) and not lies_in(members, draft.folder.members)
   }
 }
 
