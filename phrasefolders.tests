@@ -112,6 +112,12 @@ test "the defaults are those that README.md gives" {
   }
 }
 
+test "the largest limits that README.md gives work as no limit" {
+  largest: Size = 1 << 56
+  options = Options { max_folders: largest, max_words: largest, max_candidates: largest }
+  expect grouped(cranes, options) == grouped(cranes)
+}
+
 // A pattern has to list every field, so a new one would stop such a program from building.
 test "a program from before families and matches can still take each record apart" {
   Options {
