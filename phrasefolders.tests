@@ -1,6 +1,6 @@
 import random
 
-import ./src/samples { results_of, words }
+import ./src/samples { folder_with, results_of, words }
 
 const cranes = [
   "Whooping crane. A tall wading bird of the marsh",
@@ -100,6 +100,18 @@ test "long near copies don't hide another topic, whether or not they use up the 
 test "a long label is shown whole, though only its last word says anything" {
   title = "crane of the crane in a marsh"
   expect outline(grouped([title, title], Options { max_words: 7 })) == ["{title} [0, 1]", "[]"]
+}
+
+test "a name that's longer than the limit on words can lose both of its ends" {
+  results = results_of(List.filled(2, "The Red Badge of Courage by Stephen Crane"))
+  expect group(results, ["crane"], words("the of by")).folders
+    == [folder_with(["Badge of Courage by Stephen"], [0, 1], 12)]
+}
+
+test "a tie between phrases goes to the one that the results have first" {
+  (first, last) = each(("heron", "hoist"), ("hoist", "heron"))
+  expect group(results_of([first, first, last, last]), ["crane"], [], Options { max_folders: 1 })
+    == Grouping { folders: [folder_with([first], [0, 1], 4)], leftovers: [2, 3] }
 }
 
 test "the defaults are those that README.md gives" {

@@ -1,8 +1,9 @@
-// Short ways for tests to write their input.
+// Short ways for tests to write their input, and the answers that they expect.
 
 import unicode
 
 import ./corpus { Corpus, SearchResult, TermId }
+import ./folders { Folder }
 import ./result_set { ResultSet }
 
 pub fn words(text: Str) -> List<Text> { text.words().map(word => Text(word)) }
@@ -14,6 +15,11 @@ pub fn results_of(texts: [Str]) -> List<SearchResult> {
 
 // Each text is one family.
 pub fn families_of(texts: [Str]) -> List<List<Text>> { texts.map(text => words(text)) }
+
+// Each text is one phrase.
+pub fn folder_with(phrases: [Str], members: [Size], score: Int) -> Folder {
+  Folder { phrases: phrases.map(phrase => words(phrase)), members, score }
+}
 
 // The results of a search for "crane", with "the", "of" and "a" as filler.
 pub fn corpus_of(texts: [Str]) -> Corpus {

@@ -1,8 +1,8 @@
 // The forms of a word count as one word.
 
-import phrasefolders { Folder, Grouping }
+import phrasefolders { Grouping }
 
-import /src/samples { families_of, results_of, words }
+import /src/samples { families_of, folder_with, results_of, words }
 
 fn grouped(
   texts: [Str],
@@ -18,36 +18,34 @@ fn grouped(
   )
 }
 
-fn folder(phrases: [Str], members: [Size], score: Int) -> Folder {
-  Folder { phrases: phrases.map(phrase => words(phrase)), members, score }
-}
-
 const waders = ["A wading bird", "Tall wading birds", "Herons. Rare wading birds", "Stephen Crane"]
 
 test "a phrase is found in all its forms" {
   expect grouped(waders, ["bird birds"])
-    == Grouping { folders: [folder(["wading birds"], [0, 1, 2], 12)], leftovers: [3] }
+    == Grouping { folders: [folder_with(["wading birds"], [0, 1, 2], 12)], leftovers: [3] }
 }
 
 test "without families, each form is a word of its own" {
-  expect grouped(waders, [])
-    == Grouping { folders: [folder(["wading birds", "wading"], [0, 1, 2], 10)], leftovers: [3] }
+  expect grouped(waders, []) == Grouping {
+    folders: [folder_with(["wading birds", "wading"], [0, 1, 2], 10)],
+    leftovers: [3],
+  }
 }
 
 test "every form of a query word is a query word" {
   expect grouped(["Cranes fly", "cranes dance", "paper cranes", "Paper crane"], ["cranes crane"])
-    == Grouping { folders: [folder(["paper cranes"], [2, 3], 6)], leftovers: [0, 1] }
+    == Grouping { folders: [folder_with(["paper cranes"], [2, 3], 6)], leftovers: [0, 1] }
 }
 
 test "every form of a filler word is filler, even one that's in the query" {
   expect grouped(["used rope", "uses rope"], ["use used uses using"], query: "use", filler: "using")
-    == Grouping { folders: [folder(["rope"], [0, 1], 4)], leftovers: [] }
+    == Grouping { folders: [folder_with(["rope"], [0, 1], 4)], leftovers: [] }
 }
 
 test "a label isn't pieced together from the commonest form of each word" {
   texts = ["lifted loads", "lift load", "lift loaded", "lifts loads"]
   expect grouped(texts, ["lift lifts lifted", "load loads loaded"])
-    == Grouping { folders: [folder(["lifted loads"], [0, 1, 2, 3], 16)], leftovers: [] }
+    == Grouping { folders: [folder_with(["lifted loads"], [0, 1, 2, 3], 16)], leftovers: [] }
 }
 
 const leaves = ["leaf", "Leaves", "leave", "left"]
@@ -55,13 +53,13 @@ const leaf_and_leave = ["leaf leaves", "LEAVES leave left"]
 
 test "a word that two families list belongs to the first, and doesn't join them" {
   expect grouped(leaves, leaf_and_leave) == Grouping {
-    folders: [folder(["leaf"], [0, 1], 4), folder(["leave"], [2, 3], 4)],
+    folders: [folder_with(["leaf"], [0, 1], 4), folder_with(["leave"], [2, 3], 4)],
     leftovers: [],
   }
 }
 
 test "a word that two families list doesn't make the later one filler or query" {
-  expected = Grouping { folders: [folder(["leave"], [2, 3], 4)], leftovers: [0, 1] }
+  expected = Grouping { folders: [folder_with(["leave"], [2, 3], 4)], leftovers: [0, 1] }
   expect grouped(leaves, leaf_and_leave, query: "leaves") == expected
   expect grouped(leaves, leaf_and_leave, filler: "leaves") == expected
 }
@@ -72,7 +70,7 @@ test "an empty family, a repeated word and punctuation in a family change nothin
     ["", "% percent pct pct"],
     each("crane", "%"),
     each("a of the", "%"),
-  ) == Grouping { folders: [folder(["percent"], [0, 1], 4)], leftovers: [2] }
+  ) == Grouping { folders: [folder_with(["percent"], [0, 1], 4)], leftovers: [2] }
 }
 
 test "a result with several forms counts once" {
@@ -80,15 +78,15 @@ test "a result with several forms counts once" {
     == Grouping { folders: [], leftovers: [0, 1] }
 
   expect grouped(["bird birds. The bird", "nest", "Birds"], ["bird birds"])
-    == Grouping { folders: [folder(["bird"], [0, 2], 4)], leftovers: [1] }
+    == Grouping { folders: [folder_with(["bird"], [0, 2], 4)], leftovers: [1] }
 }
 
 test "a folder doesn't list a phrase that only repeats a word in another form" {
   expect grouped(["field mouse. blind mice", "field mouse. blind mice"], ["mouse mice"])
-    == Grouping { folders: [folder(["field mouse"], [0, 1], 8)], leftovers: [] }
+    == Grouping { folders: [folder_with(["field mouse"], [0, 1], 8)], leftovers: [] }
 }
 
 test "a family's words are recognized in any case, however their accents were typed" {
   expect grouped(["café", "Cafés"], ["CAFE\u{301} CAFÉS"])
-    == Grouping { folders: [folder(["café"], [0, 1], 4)], leftovers: [] }
+    == Grouping { folders: [folder_with(["café"], [0, 1], 4)], leftovers: [] }
 }

@@ -1,8 +1,8 @@
 // Each topic gets a folder of its own.
 
-import phrasefolders { Folder, Grouping, Options }
+import phrasefolders { Folder, Grouping, Match, Options, WordPlace }
 
-import /src/samples { results_of, words }
+import /src/samples { families_of, folder_with, results_of, words }
 
 fn grouped(texts: [Str], options: Options = Options {}) -> Grouping {
   phrasefolders.group(results_of(texts), ["crane"], [], options)
@@ -33,6 +33,14 @@ test "common words don't merge two topics that share no result" {
 test "a phrase with mostly the same results as a label joins its folder" {
   expect grouped(["wading bird", "wading bird. marsh", "wading bird. marsh", "marsh"]).folders == [
     Folder { phrases: [words("wading bird"), words("marsh")], members: [0, 1, 2, 3], score: 14 },
+  ]
+}
+
+test "a common word can bring another topic's results into a folder" {
+  texts = List.filled(3, "wading bird. photos") + List.filled(2, "heavy lifting. photos")
+  expect grouped(texts).folders == [
+    folder_with(["wading bird", "photos"], [0, 1, 2, 3, 4], 16),
+    folder_with(["heavy lifting"], [3, 4], 8),
   ]
 }
 
@@ -71,19 +79,74 @@ test "a subfolder gives way to the best hidden phrase that has more results than
   expect scores(grouped(texts, Options { max_folders: 2 })) == ["wading bird: 20", "paper crane: 9"]
 }
 
-const rigging_and_herons = [
+// Three folders for a topic with two subfolders, four results of origami, and some hoists.
+fn birds_origami_and_hoists(hoist_count: Size) -> Grouping {
+  texts = List.filled(2, "wading bird nest")
+    + List.filled(2, "wading bird egg")
+    + List.filled(2, "wading bird")
+    + List.filled(4, "origami")
+    + List.filled(hoist_count, "hoist")
+  grouped(texts, Options { max_folders: 3 })
+}
+
+test "two subfolders give way to two hidden topics" {
+  expect birds_origami_and_hoists(3) == Grouping {
+    folders: [
+      folder_with(["wading bird"], [0, 1, 2, 3, 4, 5], 24),
+      folder_with(["origami"], [6, 7, 8, 9], 8),
+      folder_with(["hoist"], [10, 11, 12], 6),
+    ],
+    leftovers: [],
+  }
+}
+
+test "of two subfolders, the lower-ranked gives way to the one topic with more results" {
+  expect birds_origami_and_hoists(2) == Grouping {
+    folders: [
+      folder_with(["wading bird"], [0, 1, 2, 3, 4, 5], 24),
+      folder_with(["wading bird nest"], [0, 1], 12),
+      folder_with(["origami"], [6, 7, 8, 9], 8),
+    ],
+    leftovers: [10, 11],
+  }
+}
+
+// These use up three candidates, and merge into one folder.
+const rigging: List<Str> = [
   "wire rope. hook block",
   "steel boom. hook block",
   "steel boom. wire rope",
   "steel boom. wire rope. hook block",
-  "heron",
-  "heron",
 ]
+
+const rigging_and_herons = rigging + ["heron", "heron"]
 
 test "a hidden topic gets a spare folder, though it's beyond the limit on candidates" {
   grouping = grouped(rigging_and_herons, Options { max_candidates: 3 })
   expect scores(grouping) == ["wire rope: 16", "heron: 4"]
   expect grouping.folders.map(folder => folder.members) == [[0, 1, 2, 3], [4, 5]]
+}
+
+test "a topic gets no folder once a better hidden one has taken some of its results" {
+  grouping = grouped(rigging_and_herons + ["heron. egret", "egret"], Options { max_candidates: 3 })
+  expect scores(grouping) == ["wire rope: 16", "heron: 6"]
+  expect grouping.folders.map(folder => folder.members) == [[0, 1, 2, 3], [4, 5, 6]]
+  expect grouping.leftovers == [7]
+}
+
+test "a hidden topic's folder has each phrase with its results, and matches and a short label" {
+  results = results_of(rigging + ["field mice. barn", "barn. field mouse"])
+  families = families_of(["mouse mice"])
+  options = Options { max_candidates: 3 }
+  answer = phrasefolders.group_with_matches(results, ["crane"], [], options, families)
+  expect answer.grouping.folders[1..] == [folder_with(["field mice", "barn"], [4, 5], 8)]
+  expect answer.matches[1] == [
+    Match { member: 4, phrase: 0, places: [WordPlace { sentence: 0, word: 0 }] },
+    Match { member: 5, phrase: 0, places: [WordPlace { sentence: 1, word: 0 }] },
+  ]
+
+  expect phrasefolders.short_labels(answer.grouping, ["crane"], [], 9, families)
+    == ["wire rope", "field"]
 }
 
 test "there are no more folders than the limit on candidates" {
