@@ -21,6 +21,7 @@ import ./src/rules {
   lists, members_fit, says_something, share_no_word,
 }
 import ./src/shared_words
+import ./src/spellings
 import ./src/suffix_tree
 import ./src/word_keys { FamilyIndex }
 
@@ -325,7 +326,7 @@ fn select(
   }
 
   prove every draft in shown {
-    every phrase in draft.folder.phrases { folders.has_content(phrase, text) }
+    every phrase in draft.folder.phrases { spellings.has_content(phrase, text) }
   }
 
   prove every draft in shown {

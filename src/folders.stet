@@ -3,12 +3,12 @@
 import bitset { BitSet }
 
 import ./clusters { Cluster }
-import ./corpus { Corpus, Place, SearchResult, TermId }
+import ./corpus { Corpus, SearchResult, TermId }
 import ./phrases { Phrase, max_weight }
 import ./rules {
-  begins_at, contains, contains_any, is_ascending, is_quoted, key_of, leaves_none_out, matches_at,
-  members_fit, label_fits, results_with,
+  contains_any, is_ascending, is_quoted, label_fits, leaves_none_out, members_fit, results_with,
 }
+import ./spellings
 
 pub data Folder {
   // The phrases that name the folder, best first. Each is a list of words.
@@ -94,7 +94,7 @@ pub fn from_cluster(
     // Each name is found just where its phrase is.
     invariant every i, at in listed {
       if corpus.stands_for(results) {
-        is_name_of(names[i], phrases[at], results, corpus.families)
+        spellings.is_name_of(names[i], phrases[at], results, corpus.families)
           and results_with(names[i], results, corpus.families) == phrases[at].owners
       }
     }
@@ -107,11 +107,11 @@ pub fn from_cluster(
     // member.
     if new_members == 0 and content.any(word => used_words.has(word)) { continue }
 
-    name = usual_spelling(phrase, results)
+    name = spellings.usual_spelling(phrase, results)
     proof {
       if corpus.stands_for(results) {
-        spelling_names_phrase(name, phrase, corpus, results)
-        owners_are_results_with(name, phrase.owners, results, corpus.families)
+        spellings.spelling_names_phrase(name, phrase, corpus, results)
+        spellings.owners_are_results_with(name, phrase.owners, results, corpus.families)
       }
     }
 
@@ -132,27 +132,6 @@ pub fn from_cluster(
   }
 
   Draft { folder, ranks: listed }
-}
-
-// Returns the phrase as the results most often write it. A tie goes to the earliest spelling.
-fn usual_spelling(phrase: Phrase, results: [SearchResult]) -> List<Text> {
-  proved require phrase.places.size > 0
-  proved require every place in phrase.places { has_room(results, place, phrase.words.size) }
-  claim any place in phrase.places { is_written_at(results, place, phrase.words.size, result) }
-
-  size = phrase.words.size
-  var counts = Map<List<Text>, Int>()
-  for place in phrase.places { counts.increment(spelling_at(results, place, size)) }
-
-  usual = phrase.places.max_by(place => counts[spelling_at(results, place, size)]) else never
-
-  spelling_at(results, usual, size)
-}
-
-fn spelling_at(results: [SearchResult], place: Place, size: Size) -> [Text] {
-  proved require has_room(results, place, size)
-
-  results[place.owner].sentences[place.sentence][place.start..place.start + size]
 }
 
 // Whether each of the folder's phrases has a rank, and each member has a place for one of those.
@@ -189,7 +168,9 @@ pub spec fn Draft.agrees_with(
     and (every i, rank in @ranks {
       results_with(@folder.phrases[i], results, corpus.families) == phrases[rank].owners
     })
-    and every name in @folder.phrases { is_quoted(name, results) and has_content(name, corpus) }
+    and every name in @folder.phrases {
+      is_quoted(name, results) and spellings.has_content(name, corpus)
+    }
 }
 
 pub spec fn Draft.is_coherent(self, phrases: [Phrase], percent: Int) -> Bool {
@@ -205,23 +186,8 @@ pub spec fn Draft.is_named(
   families: [List<Text>],
 ) -> Bool {
   @ranks.size == @folder.phrases.size and every i, rank in @ranks {
-    rank < phrases.size and is_name_of(@folder.phrases[i], phrases[rank], results, families)
-  }
-}
-
-// Whether the phrase's places are just those where the results have these words, in some form.
-pub spec fn is_name_of(
-  name: [Text],
-  phrase: Phrase,
-  results: [SearchResult],
-  families: [List<Text>],
-) -> Bool {
-  opaque
-
-  every place: Place {
-    phrase.places.has(place)
-      == (place.owner < results.size
-        and begins_at(results[place.owner], place.sentence, place.start, name, families))
+    rank < phrases.size
+      and spellings.is_name_of(@folder.phrases[i], phrases[rank], results, families)
   }
 }
 
@@ -229,26 +195,6 @@ pub spec fn has_place(member: Int, ranks: [Size], phrases: [Phrase]) -> Bool {
   any rank in ranks {
     rank < phrases.size and any place in phrases[rank].places { place.owner == member }
   }
-}
-
-// Whether one of these words is a spelling of a content word.
-pub spec fn has_content(name: [Text], corpus: Corpus) -> Bool {
-  any word in name {
-    any term in corpus.terms {
-      term.role == :content and term.key == key_of(word, corpus.families)
-    }
-  }
-}
-
-spec fn has_room(results: [SearchResult], place: Place, size: Int) -> Bool {
-  place.owner < results.size
-    and place.sentence < results[place.owner].sentences.size
-    and 0 <= size <= results[place.owner].sentences[place.sentence].size - place.start
-}
-
-spec fn is_written_at(results: [SearchResult], place: Place, size: Int, name: [Text]) -> Bool {
-  has_room(results, place, size)
-    and name == results[place.owner].sentences[place.sentence][place.start..place.start + size]
 }
 
 pub proof fn coherent_label_fits(
@@ -260,141 +206,4 @@ pub proof fn coherent_label_fits(
 ) {
   require draft.agrees_with(phrases, corpus, results), draft.is_coherent(phrases, percent)
   claim label_fits(draft.folder, results, corpus.families, percent)
-}
-
-proof fn owners_are_results_with(
-  name: [Text],
-  owners: [Size],
-  results: [SearchResult],
-  families: [List<Text>],
-) {
-  require is_ascending(owners)
-  require every owner in owners {
-    owner < results.size and contains(results[owner], name, families)
-  }
-
-  require every position, item in results {
-    if contains(item, name, families) { owners.has(position) }
-  }
-
-  claim results_with(name, results, families) == owners
-
-  same_members_sorted(results_with(name, results, families), owners, (a, b) => a < b)
-}
-
-// The phrase has the same terms at all of its places, so the words at any one of them match the
-// rest.
-proof fn spelling_names_phrase(
-  name: [Text],
-  phrase: Phrase,
-  corpus: Corpus,
-  results: [SearchResult],
-) {
-  require corpus.stands_for(results) and phrase.is_sound(corpus)
-  require any place in phrase.places { is_written_at(results, place, phrase.words.size, name) }
-  claim is_quoted(name, results) and has_content(name, corpus)
-  claim is_name_of(name, phrase, results, corpus.families)
-  claim every owner in phrase.owners {
-    owner < results.size and contains(results[owner], name, corpus.families)
-  }
-
-  claim every position, item in results {
-    if contains(item, name, corpus.families) { phrase.owners.has(position) }
-  }
-
-  source = phrase.places.first_where(
-    place => is_written_at(results, place, phrase.words.size, name)
-  ) else return
-
-  prove every place: Place {
-    if place.owner < results.size
-        and begins_at(results[place.owner], place.sentence, place.start, name, corpus.families) {
-      phrase.places.has(place)
-    }
-  } by {
-    match_has_same_terms(name, phrase.words, source, place, corpus, results)
-  }
-
-  prove every place in phrase.places {
-    place.owner < results.size
-      and begins_at(results[place.owner], place.sentence, place.start, name, corpus.families)
-  } by {
-    same_terms_match(name, phrase.words, source, place, corpus, results)
-  }
-
-  prove every place in phrase.places {
-    place.owner < results.size and contains(results[place.owner], name, corpus.families)
-  } by {
-    same_terms_match(name, phrase.words, source, place, corpus, results)
-  }
-
-  prove every position, item in results {
-    if contains(item, name, corpus.families) { phrase.owners.has(position) }
-  } by {
-    prove every sentence, words in item.sentences {
-      every start in 0..words.size {
-        if matches_at(words, start, name, corpus.families) { phrase.owners.has(position) }
-      }
-    } by {
-      match_has_same_terms(
-        name,
-        phrase.words,
-        source,
-        Place { owner: position, sentence, start },
-        corpus,
-        results,
-      )
-    }
-  }
-}
-
-// Each key has one term, so words that match the name have been given the same terms as it has.
-proof fn match_has_same_terms(
-  name: [Text],
-  words: [TermId],
-  source: Place,
-  place: Place,
-  corpus: Corpus,
-  results: [SearchResult],
-) {
-  require corpus.stands_for(results), is_written_at(results, source, words.size, name)
-  require phrases.is_at(corpus, words, source)
-  require place.owner < results.size, place.sentence < results[place.owner].sentences.size
-  require matches_at(
-    results[place.owner].sentences[place.sentence],
-    place.start,
-    name,
-    corpus.families,
-  )
-  claim phrases.is_at(corpus, words, place)
-}
-
-proof fn same_terms_match(
-  name: [Text],
-  words: [TermId],
-  source: Place,
-  place: Place,
-  corpus: Corpus,
-  results: [SearchResult],
-) {
-  require corpus.stands_for(results),
-    words.size > 0,
-    is_written_at(results, source, words.size, name)
-  require phrases.is_at(corpus, words, source), phrases.is_at(corpus, words, place)
-  claim place.owner < results.size and contains(results[place.owner], name, corpus.families)
-  claim begins_at(results[place.owner], place.sentence, place.start, name, corpus.families)
-
-  match_is_contained(results[place.owner], place.sentence, place.start, name, corpus.families)
-}
-
-proof fn match_is_contained(
-  item: SearchResult,
-  sentence: Size,
-  start: Size,
-  name: [Text],
-  families: [List<Text>],
-) {
-  require sentence < item.sentences.size, name.size > 0
-  require matches_at(item.sentences[sentence], start, name, families)
-  claim contains(item, name, families)
 }

@@ -1,9 +1,10 @@
 // Says where each member of a folder has the phrase that it's there for.
 
 import ./corpus { Place, SearchResult }
-import ./folders { Draft, has_place, is_name_of }
+import ./folders { Draft, has_place }
 import ./phrases { Phrase }
 import ./rules { begins_at, contains, is_exact, is_reading_order }
+import ./spellings { is_name_of }
 import ./suffix_tree { is_in_order }
 
 // Where a word is in a search result. Both numbers count from 0.
