@@ -21,7 +21,6 @@ import ./src/rules {
   lists, members_fit, says_something, share_no_word,
 }
 import ./src/shared_words
-import ./src/spellings
 import ./src/suffix_tree
 import ./src/word_keys { FamilyIndex }
 
@@ -183,7 +182,7 @@ pub fn group_with_matches(
         and is_exact(found, results[found.member], draft.folder.phrases, families)
     }
   } by {
-    matches.sound_match_is_exact(found, draft, selection.shared, results, families)
+    matches.sound_match_is_exact(found, draft, selection.shared, results, query, filler, families)
   }
 
   MatchedGrouping { grouping: selection.grouping(results.size), matches: all }
@@ -262,8 +261,11 @@ fn select(
   options: Options,
   families: [List<Text>],
 ) -> Selection {
-  claim every draft in result.drafts { draft.is_sound(result.shared) }
-  claim every draft in result.drafts { draft.is_named(result.shared, results, families) }
+  claim every draft in result.drafts {
+    draft.is_made_of(result.shared, results)
+      and draft.fits_the_text(result.shared, results, query, filler, families)
+  }
+
   claim every phrase in result.shared { suffix_tree.is_in_order(phrase.places) }
   claim every draft in result.drafts {
     members_fit(draft.folder, results, families)
@@ -317,27 +319,16 @@ fn select(
   prove are_distinct(folders_of(all), options.overlap_percent)
   limit = min(options.max_folders, options.max_candidates)
   shown = hidden.uncover(best(all, options.max_folders), limit, shared, text, results)
+  prove every draft in shown { draft.is_made_of(shared, results) }
   prove every draft in shown {
-    draft.is_well_formed(shared) and draft.agrees_with(shared, text, results)
+    draft.fits_the_text(shared, results, query, filler, families)
+  } by {
+    folders.made_draft_fits_the_text(draft, shared, text, results, query, filler)
   }
 
-  prove every draft in shown {
-    every phrase in draft.folder.phrases { phrase.size <= options.max_words }
-  }
-
-  prove every draft in shown {
-    every phrase in draft.folder.phrases { spellings.has_content(phrase, text) }
-  }
-
-  prove every draft in shown {
-    every phrase in draft.folder.phrases { says_something(phrase, query, filler, families) }
-  }
-
-  prove every draft in shown { draft.is_coherent(shared, options.overlap_percent) }
+  prove every draft in shown { draft.is_like_its_label(shared, options.overlap_percent) }
   prove every draft in shown {
     label_fits(draft.folder, results, families, options.overlap_percent)
-  } by {
-    folders.coherent_label_fits(draft, shared, text, results, options.overlap_percent)
   }
 
   Selection { drafts: best(shown, options.max_folders), shared }

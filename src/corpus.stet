@@ -44,9 +44,7 @@ pub fn Corpus.new(
 ) -> Corpus {
   from families
   claim result.families == families and result.stands_for(results)
-  claim every term in result.terms {
-    (term.role == :content) == is_content(term.key, query, filler, families)
-  }
+  claim result.has_roles_from(query, filler)
 
   index = FamilyIndex.new(families)
   var vocabulary = Vocabulary {}
@@ -159,6 +157,13 @@ pub spec fn Corpus.stands_for(self, results: [SearchResult]) -> Bool {
     and every i in 0..results.size {
       sentences_match(@results[i], results[i].sentences, keys, @families)
     }
+}
+
+// Whether the content words are just those that aren't punctuation and are in neither list.
+pub spec fn Corpus.has_roles_from(self, query: [Text], filler: [Text]) -> Bool {
+  every term in @terms {
+    (term.role == :content) == is_content(term.key, query, filler, @families)
+  }
 }
 
 spec fn sentences_match(

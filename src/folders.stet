@@ -4,11 +4,9 @@ import bitset { BitSet }
 
 import ./clusters { Cluster }
 import ./corpus { Corpus, SearchResult, TermId }
-import ./phrases { Phrase, max_weight }
-import ./rules {
-  contains_any, is_ascending, is_quoted, label_fits, leaves_none_out, members_fit, results_with,
-}
-import ./spellings
+import ./phrases { Phrase, Weight, is_owner }
+import ./rules { is_ascending, leaves_none_out, lists, members_fit }
+import ./spellings { is_spelling_of, is_true_name, usual_spelling }
 
 pub data Folder {
   // The phrases that name the folder, best first. Each is a list of words.
@@ -44,166 +42,135 @@ pub fn from_cluster(
   results: [SearchResult],
 ) -> Draft {
   // Requiring `stands_for` here would stop an importer from proving `must not panic`, since it
-  // calls `unicode.name_key`. So the claims that need it have it as a condition.
+  // calls `unicode.name_key`. So what follows from that is left to `made_draft_fits_the_text`.
   proved require corpus.has_shape_of(results)
     and every phrase in phrases { phrase.is_sound(corpus) }
   proved require cluster.is_sound(phrases)
-  claim result.folder.members == cluster.members.items()
-  claim result.is_well_formed(phrases)
-  claim result.ranks.first() == cluster.ranks[0]
+  claim result.is_made_of(phrases, results) and result.folder.members == cluster.members.items()
+  claim result.ranks[0] == cluster.ranks[0]
     and every rank in result.ranks { cluster.ranks.has(rank) }
-  claim if corpus.stands_for(results) { result.agrees_with(phrases, corpus, results) }
 
-  var names = List<List<Text>>(), score = 0, members = BitSet.new(), used_words = Set<TermId>()
-  var listed = List<Size>()
-  ranks = cluster.ranks.sorted()
+  ranks = worth_listing(cluster.ranks.sorted(), phrases, corpus)
+  folder = Folder {
+    phrases: ranks.map(rank => usual_spelling(phrases[rank], results)),
+    members: cluster.members.list(),
+    score: score_of(ranks, phrases),
+  }
 
-  // No result adds to the score twice, so the score can't overflow.
-  spec var scored = List<Size>()
+  proof pigeonhole(phrases[ranks[0]].owners, owner => owner, folder.members)
+  Draft { folder, ranks }
+}
+
+// Leaves out each phrase that repeats a content word of a better one, unless it adds a member. So
+// after "sandhill crane migration", "migration" is only listed if some result has just that.
+fn worth_listing(ranks: [Size], phrases: [Phrase], corpus: Corpus) -> List<Size> {
+  proved require every rank in ranks { rank < phrases.size and phrases[rank].is_sound(corpus) }
+  claim result.first() == ranks.first() and every rank in result { ranks.has(rank) }
+  claim every position: Int {
+    is_owner(position, result, phrases) == is_owner(position, ranks, phrases)
+  }
+
+  var listed = List<Size>(), members = BitSet.new(), used_words = Set<TermId>()
   for done, rank in ranks {
-    invariant 0 <= score <= max_weight * scored.size
-    invariant scored.all_distinct(member => member)
-      and every member in scored { members.has(member) }
-    invariant every earlier in ranks[..done] {
-      earlier < phrases.size and every owner in phrases[earlier].owners { members.has(owner) }
-    }
-
-    invariant every member: Int {
-      if members.has(member) { cluster.members.has(member) }
-    }
-
-    invariant listed.size == names.size and every at in listed { at < phrases.size }
-    invariant every member: Int {
-      if members.has(member) { has_place(member, listed, phrases) }
-    }
-
-    invariant listed.is_empty() or listed[0] == ranks[0]
-    invariant names.size > 0 or (done == 0 and used_words.is_empty())
-    invariant every member: Int {
-      if corpus.stands_for(results) and members.has(member) {
-        0 <= member < results.size and contains_any(results[member], names, corpus.families)
-      }
-    }
-
-    invariant every position, item in results {
-      if corpus.stands_for(results) and contains_any(item, names, corpus.families) {
-        members.has(position)
-      }
-    }
-
-    // Each name is found just where its phrase is.
-    invariant every i, at in listed {
-      if corpus.stands_for(results) {
-        spellings.is_name_of(names[i], phrases[at], results, corpus.families)
-          and results_with(names[i], results, corpus.families) == phrases[at].owners
-      }
+    invariant listed.first() == ranks[..done].first() and (done > 0 or used_words.is_empty())
+    invariant every kept in listed { ranks.has(kept) }
+    invariant every position: Int {
+      members.has(position) == is_owner(position, listed, phrases)
+        and members.has(position) == is_owner(position, ranks[..done], phrases)
     }
 
     phrase = phrases[rank]
-    new_members = phrase.owners.count(owner => not members.has(owner))
     content = phrase.words.filter(word => corpus.role(word) == :content)
+    adds_member = phrase.owners.any(owner => not members.has(owner))
+    if not adds_member and content.any(word => used_words.has(word)) { continue }
 
-    // After "sandhill crane migration", the phrase "migration" is only worth listing if it adds a
-    // member.
-    if new_members == 0 and content.any(word => used_words.has(word)) { continue }
-
-    name = spellings.usual_spelling(phrase, results)
-    proof {
-      if corpus.stands_for(results) {
-        spellings.spelling_names_phrase(name, phrase, corpus, results)
-        spellings.owners_are_results_with(name, phrase.owners, results, corpus.families)
-      }
-    }
-
-    names.push(name)
     listed.push(rank)
-    spec scored = scored + phrase.owners.filter(owner => not members.has(owner))
-    proof pigeonhole_in_range(scored, member => member, 0, results.size)
-    score += phrase.weight * new_members
     members.add_all(BitSet.of(phrase.owners))
     used_words.extend(content)
   }
 
-  folder = Folder { phrases: names, members: members.list(), score }
-  prove every member: Int { members.has(member) == cluster.members.has(member) }
-  proof same_members_sorted(folder.members, cluster.members.items(), (a, b) => a < b)
-  prove phrases[ranks[0]].owners.size <= folder.members.size by {
-    pigeonhole(phrases[ranks[0]].owners, owner => owner, folder.members)
+  listed
+}
+
+// Adds up, for each member, the weight of the first of these phrases that it contains.
+fn score_of(ranks: [Size], phrases: [Phrase]) -> Int {
+  proved require every rank in ranks { rank < phrases.size }
+  claim result >= 0
+
+  var weights = List<Weight>(), counted = BitSet.new()
+  for rank in ranks {
+    for owner in phrases[rank].owners {
+      if counted.add(owner) { weights.push(phrases[rank].weight) }
+    }
   }
 
-  Draft { folder, ranks: listed }
-}
-
-// Whether each of the folder's phrases has a rank, and each member has a place for one of those.
-pub spec fn Draft.is_sound(self, phrases: [Phrase]) -> Bool {
-  @ranks.size == @folder.phrases.size
-    and (every rank in @ranks { rank < phrases.size })
-    and every member in @folder.members { has_place(member, @ranks, phrases) }
-}
-
-// What holds of every draft, whatever its words are.
-pub spec fn Draft.is_well_formed(self, phrases: [Phrase]) -> Bool {
-  @is_sound(phrases)
-    and @folder.score >= 0
-    and @folder.phrases.size > 0
-    and is_ascending(@folder.members)
-    and (any phrase in phrases { phrase.owners.size <= @folder.members.size })
-    and every name in @folder.phrases {
-      any phrase in phrases { name.size == phrase.words.size }
-    }
-}
-
-// Whether the folder's phrases are quoted from the results, and its members are those with one.
-pub spec fn Draft.agrees_with(
-  self,
-  phrases: [Phrase],
-  corpus: Corpus,
-  results: [SearchResult],
-) -> Bool {
-  opaque
-
-  members_fit(@folder, results, corpus.families)
-    and leaves_none_out(@folder, results, corpus.families)
-    and @is_named(phrases, results, corpus.families)
-    and (every i, rank in @ranks {
-      results_with(@folder.phrases[i], results, corpus.families) == phrases[rank].owners
-    })
-    and every name in @folder.phrases {
-      is_quoted(name, results) and spellings.has_content(name, corpus)
-    }
-}
-
-pub spec fn Draft.is_coherent(self, phrases: [Phrase], percent: Int) -> Bool {
-  clusters.are_like_first(@ranks, @folder.members, phrases, percent)
+  weights.sum()
 }
 
 pub spec fn folders_of(drafts: [Draft]) -> [Folder] { drafts.map(draft => draft.folder) }
 
-pub spec fn Draft.is_named(
+// Whether the folder has a spelling of the phrase at each of the draft's ranks, and its members are
+// those phrases' owners. This says how a draft is put together, and doesn't compare any words.
+pub spec fn Draft.is_made_of(self, phrases: [Phrase], results: [SearchResult]) -> Bool {
+  0 < @ranks.size == @folder.phrases.size
+    and (every i, rank in @ranks {
+      rank < phrases.size and is_spelling_of(@folder.phrases[i], phrases[rank], results)
+    })
+    and (every position: Int {
+      lists(@folder.members, position) == is_owner(position, @ranks, phrases)
+    })
+    and is_ascending(@folder.members)
+    and 0 < phrases[@ranks[0]].owners.size <= @folder.members.size
+    and @folder.score >= 0
+}
+
+// Whether a search of the text for the folder's words would find just its phrases' places, and so
+// just its members. This follows from `is_made_of`, by the lemma below.
+pub spec fn Draft.fits_the_text(
   self,
   phrases: [Phrase],
   results: [SearchResult],
+  query: [Text],
+  filler: [Text],
   families: [List<Text>],
 ) -> Bool {
-  @ranks.size == @folder.phrases.size and every i, rank in @ranks {
-    rank < phrases.size
-      and spellings.is_name_of(@folder.phrases[i], phrases[rank], results, families)
-  }
+  members_fit(@folder, results, families)
+    and leaves_none_out(@folder, results, families)
+    and @ranks.size == @folder.phrases.size
+    and every i, rank in @ranks {
+      rank < phrases.size
+        and is_true_name(@folder.phrases[i], phrases[rank], results, query, filler, families)
+    }
 }
 
-pub spec fn has_place(member: Int, ranks: [Size], phrases: [Phrase]) -> Bool {
-  any rank in ranks {
-    rank < phrases.size and any place in phrases[rank].places { place.owner == member }
-  }
+// Whether the folder, and each of its phrases, covers mostly the same results as its label. This
+// comes from how its cluster was merged, and follows from neither of the others.
+pub spec fn Draft.is_like_its_label(self, phrases: [Phrase], percent: Int) -> Bool {
+  clusters.are_like_first(@ranks, @folder.members, phrases, percent)
 }
 
-pub proof fn coherent_label_fits(
+pub proof fn made_draft_fits_the_text(
   draft: Draft,
   phrases: [Phrase],
   corpus: Corpus,
   results: [SearchResult],
-  percent: Int,
+  query: [Text],
+  filler: [Text],
 ) {
-  require draft.agrees_with(phrases, corpus, results), draft.is_coherent(phrases, percent)
-  claim label_fits(draft.folder, results, corpus.families, percent)
+  require corpus.stands_for(results), corpus.has_roles_from(query, filler)
+  require draft.is_made_of(phrases, results), every phrase in phrases { phrase.is_sound(corpus) }
+  claim draft.fits_the_text(phrases, results, query, filler, corpus.families)
+
+  prove every i, rank in draft.ranks {
+    is_true_name(draft.folder.phrases[i], phrases[rank], results, query, filler, corpus.families)
+  } by {
+    spellings.spelling_is_true_name(
+      draft.folder.phrases[i],
+      phrases[rank],
+      corpus,
+      results,
+      query,
+      filler,
+    )
+  }
 }

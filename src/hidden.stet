@@ -29,15 +29,10 @@ pub fn uncover(
 
   claim every phrase in phrases { is_fairly_treated(phrase.owners, result, limit) }
   claim (old shown).size <= result.size <= max((old shown).size, limit)
-  claim every draft in result { (old shown).has(draft) or draft.is_well_formed(phrases) }
+  claim every draft in result { (old shown).has(draft) or draft.is_made_of(phrases, results) }
   claim every draft in result {
-    if corpus.stands_for(results) {
-      (old shown).has(draft) or draft.agrees_with(phrases, corpus, results)
-    }
-  }
-
-  claim every draft in result {
-    (old shown).has(draft) or every percent: OverlapPercent { draft.is_coherent(phrases, percent) }
+    (old shown).has(draft)
+      or every percent: OverlapPercent { draft.is_like_its_label(phrases, percent) }
   }
 
   claim every percent: OverlapPercent {
@@ -92,9 +87,8 @@ fn own_folder(
   proved require corpus.has_shape_of(results)
     and every phrase in phrases { phrase.is_sound(corpus) }
   proved require all_cover(ranks, owners, phrases)
-  claim result.folder.members == owners and owners.size > 0 and result.is_well_formed(phrases)
-  claim if corpus.stands_for(results) { result.agrees_with(phrases, corpus, results) }
-  claim every percent: OverlapPercent { result.is_coherent(phrases, percent) }
+  claim result.folder.members == owners and owners.size > 0 and result.is_made_of(phrases, results)
+  claim every percent: OverlapPercent { result.is_like_its_label(phrases, percent) }
 
   spec label = phrases[ranks[0]]
   prove label.owners.has(label.places[0].owner)
@@ -102,7 +96,7 @@ fn own_folder(
   cluster = Cluster(ranks, owners)
   proof clusters.unmerged_is_valid(cluster, phrases, 0)
   draft = folders.from_cluster(cluster, phrases, corpus, results)
-  prove every percent: OverlapPercent { draft.is_coherent(phrases, percent) } by {
+  prove every percent: OverlapPercent { draft.is_like_its_label(phrases, percent) } by {
     clusters.unmerged_is_valid(cluster, phrases, percent)
   }
 

@@ -1,10 +1,10 @@
 // Says where each member of a folder has the phrase that it's there for.
 
 import ./corpus { Place, SearchResult }
-import ./folders { Draft, has_place }
+import ./folders { Draft }
 import ./phrases { Phrase }
 import ./rules { begins_at, contains, is_exact, is_reading_order }
-import ./spellings { is_name_of }
+import ./spellings { begins_at_places_of }
 import ./suffix_tree { is_in_order }
 
 // Where a word is in a search result. Both numbers count from 0.
@@ -24,7 +24,8 @@ pub data Match {
 
 // Returns a match for each member, in their order. The draft's ranks refer to `phrases`.
 pub fn of_members(draft: Draft, phrases: [Phrase]) -> List<Match> {
-  proved require draft.is_sound(phrases)
+  proved require every rank in draft.ranks { rank < phrases.size }
+  proved require every member in draft.folder.members { has_place(member, draft.ranks, phrases) }
   proved require every phrase in phrases { is_in_order(phrase.places) }
   claim result.size == draft.folder.members.size
   claim every i, found in result {
@@ -93,6 +94,13 @@ pub spec fn is_sound(found: Match, ranks: [Size], phrases: [Phrase]) -> Bool {
     and has_its_share(found, phrases[ranks[found.phrase]].places)
 }
 
+// Whether the phrase at one of these ranks has a place in this member.
+pub spec fn has_place(member: Int, ranks: [Size], phrases: [Phrase]) -> Bool {
+  any rank in ranks {
+    rank < phrases.size and any place in phrases[rank].places { place.owner == member }
+  }
+}
+
 // Whether the match has just those of these places that are in its member, and there are some.
 pub spec fn has_its_share(found: Match, places: [Place]) -> Bool {
   found.places.size > 0 and is_reading_order(found.places) and every at: WordPlace {
@@ -106,9 +114,12 @@ pub proof fn sound_match_is_exact(
   draft: Draft,
   phrases: [Phrase],
   results: [SearchResult],
+  query: [Text],
+  filler: [Text],
   families: [List<Text>],
 ) {
-  require draft.is_named(phrases, results, families), is_sound(found, draft.ranks, phrases)
+  require draft.fits_the_text(phrases, results, query, filler, families)
+  require is_sound(found, draft.ranks, phrases)
   claim found.member < results.size
     and is_exact(found, results[found.member], draft.folder.phrases, families)
 
@@ -134,7 +145,8 @@ proof fn owner_has_place(
   families: [List<Text>],
 ) {
   require owner < results.size
-  require is_name_of(name, phrase, results, families), contains(results[owner], name, families)
+  require begins_at_places_of(name, phrase, results, families),
+    contains(results[owner], name, families)
   claim any place in phrase.places { place.owner == owner }
 
   prove every sentence, words in results[owner].sentences {

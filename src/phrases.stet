@@ -1,12 +1,12 @@
 // Turns the suffix tree's nodes into phrases that could label a folder, and scores them.
 
 import ./corpus { Corpus, Place, Role, TermId }
-import ./rules { is_ascending }
+import ./rules { is_ascending, lists }
 import ./suffix_tree { Node }
 
 // Three content words. Were there no ceiling, a paragraph that two results copied from each other
 // would outrank a topic that many of them share.
-pub const max_weight = 6
+const max_weight = 6
 
 pub type Weight = Int where 0 <= it <= max_weight
 
@@ -87,6 +87,13 @@ pub spec fn Phrase.is_from(self, node: Node) -> Bool {
   @words.size <= node.depth
     and @places == node.places
     and @owners == suffix_tree.owners(node.places)
+}
+
+// Whether a result contains the phrase at one of these ranks.
+pub spec fn is_owner(position: Int, ranks: [Size], phrases: [Phrase]) -> Bool {
+  any rank in ranks {
+    rank < phrases.size and lists(phrases[rank].owners, position)
+  }
 }
 
 pub spec fn is_at(corpus: Corpus, words: [TermId], place: Place) -> Bool {

@@ -3,6 +3,8 @@
 // This is used in place of `BitSet` where folders are compared, since a proof can't tell what a
 // `BitSet`'s counts are.
 
+import bitset { BitSet }
+
 import ./rules { lists }
 
 pub type ResultSet { words: List<u64> }
@@ -33,6 +35,15 @@ pub fn ResultSet.union(self, other: ResultSet) -> ResultSet {
   for i, word in other.words { words[i] |= word }
 
   ResultSet { words }
+}
+
+// Returns the positions in ascending order.
+pub fn ResultSet.list(self) -> List<Size> {
+  claim result == @items()
+
+  positions = BitSet.of_words(@words).list()
+  proof same_members_sorted(positions, @items(), (a, b) => a < b)
+  positions
 }
 
 pub fn ResultSet.count(self) -> Size {

@@ -20,11 +20,7 @@ pub proof fn no_word_is_shared(
   query: [Text],
   filler: [Text],
 ) {
-  require text.stands_for(results), count > 0
-  require every term in text.terms {
-    (term.role == :content) == is_content(term.key, query, filler, text.families)
-  }
-
+  require text.stands_for(results), text.has_roles_from(query, filler), count > 0
   claim every key: WordKey {
     every positions: List<Size> {
       if none_is_shared(text, count)

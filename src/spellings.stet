@@ -3,13 +3,15 @@
 
 import ./corpus { Corpus, Place, SearchResult, TermId }
 import ./phrases { Phrase, is_at }
-import ./rules { begins_at, contains, is_ascending, is_quoted, key_of, matches_at, results_with }
+import ./rules {
+  begins_at, contains, is_ascending, is_quoted, key_of, matches_at, results_with, says_something,
+}
 
 // Returns the phrase as the results most often write it. A tie goes to the earliest spelling.
 pub fn usual_spelling(phrase: Phrase, results: [SearchResult]) -> List<Text> {
   proved require phrase.places.size > 0
   proved require every place in phrase.places { has_room(results, place, phrase.words.size) }
-  claim any place in phrase.places { is_written_at(results, place, phrase.words.size, result) }
+  claim is_spelling_of(result, phrase, results)
 
   size = phrase.words.size
   var counts = Map<List<Text>, Int>()
@@ -26,8 +28,28 @@ fn spelling_at(results: [SearchResult], place: Place, size: Size) -> [Text] {
   results[place.owner].sentences[place.sentence][place.start..place.start + size]
 }
 
+// Whether the phrase is written with just these words at one of its places.
+pub spec fn is_spelling_of(name: [Text], phrase: Phrase, results: [SearchResult]) -> Bool {
+  any place in phrase.places { is_written_at(results, place, phrase.words.size, name) }
+}
+
+// Whether these words could be a label, and the results have them just where they have the phrase.
+pub spec fn is_true_name(
+  name: [Text],
+  phrase: Phrase,
+  results: [SearchResult],
+  query: [Text],
+  filler: [Text],
+  families: [List<Text>],
+) -> Bool {
+  is_quoted(name, results)
+    and says_something(name, query, filler, families)
+    and begins_at_places_of(name, phrase, results, families)
+    and results_with(name, results, families) == phrase.owners
+}
+
 // Whether the phrase's places are just those where the results have these words, in some form.
-pub spec fn is_name_of(
+pub spec fn begins_at_places_of(
   name: [Text],
   phrase: Phrase,
   results: [SearchResult],
@@ -43,7 +65,7 @@ pub spec fn is_name_of(
 }
 
 // Whether one of these words is a spelling of a content word.
-pub spec fn has_content(name: [Text], corpus: Corpus) -> Bool {
+spec fn has_content(name: [Text], corpus: Corpus) -> Bool {
   any word in name {
     any term in corpus.terms {
       term.role == :content and term.key == key_of(word, corpus.families)
@@ -62,7 +84,23 @@ spec fn is_written_at(results: [SearchResult], place: Place, size: Int, name: [T
     and name == results[place.owner].sentences[place.sentence][place.start..place.start + size]
 }
 
-pub proof fn owners_are_results_with(
+pub proof fn spelling_is_true_name(
+  name: [Text],
+  phrase: Phrase,
+  corpus: Corpus,
+  results: [SearchResult],
+  query: [Text],
+  filler: [Text],
+) {
+  require corpus.stands_for(results), corpus.has_roles_from(query, filler)
+  require phrase.is_sound(corpus), is_spelling_of(name, phrase, results)
+  claim is_true_name(name, phrase, results, query, filler, corpus.families)
+
+  spelling_names_phrase(name, phrase, corpus, results)
+  owners_are_results_with(name, phrase.owners, results, corpus.families)
+}
+
+proof fn owners_are_results_with(
   name: [Text],
   owners: [Size],
   results: [SearchResult],
@@ -84,16 +122,16 @@ pub proof fn owners_are_results_with(
 
 // The phrase has the same terms at all of its places, so the words at any one of them match the
 // rest.
-pub proof fn spelling_names_phrase(
+proof fn spelling_names_phrase(
   name: [Text],
   phrase: Phrase,
   corpus: Corpus,
   results: [SearchResult],
 ) {
   require corpus.stands_for(results) and phrase.is_sound(corpus)
-  require any place in phrase.places { is_written_at(results, place, phrase.words.size, name) }
+  require is_spelling_of(name, phrase, results)
   claim is_quoted(name, results) and has_content(name, corpus)
-  claim is_name_of(name, phrase, results, corpus.families)
+  claim begins_at_places_of(name, phrase, results, corpus.families)
   claim every owner in phrase.owners {
     owner < results.size and contains(results[owner], name, corpus.families)
   }
