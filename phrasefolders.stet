@@ -6,15 +6,14 @@ pub module
 
 must not panic
 
-import bitset { BitSet }
-
 import ./src/clusters
-import ./src/corpus
-import ./src/folders { Draft, folders_of }
+import ./src/corpus { Corpus }
+import ./src/folders { Draft }
 import ./src/hidden
 import ./src/labels
 import ./src/matches
 import ./src/phrases { Phrase }
+import ./src/ranking
 import ./src/rules {
   are_distinct, is_ascending, is_best_cut, is_content, is_filler, key_of, is_exact, is_filed,
   is_in_bounds, is_quoted, is_ranked, is_reading_order, label_fits, leaves_none_out, length_of,
@@ -254,6 +253,7 @@ pub fn short_labels(
   })
 }
 
+// Chooses the folders, in one stage after another.
 fn select(
   results: [SearchResult],
   query: [Text],
@@ -261,120 +261,46 @@ fn select(
   options: Options,
   families: [List<Text>],
 ) -> Selection {
-  claim every draft in result.drafts {
-    draft.is_made_of(result.shared, results)
-      and draft.fits_the_text(result.shared, results, query, filler, families)
-  }
-
-  claim every phrase in result.shared { suffix_tree.is_in_order(phrase.places) }
-  claim every draft in result.drafts {
-    members_fit(draft.folder, results, families)
-      and leaves_none_out(draft.folder, results, families)
-  }
-
-  claim every draft in result.drafts {
-    is_ascending(draft.folder.members) and draft.folder.members.size >= options.min_results
-  }
-
-  claim every draft in result.drafts {
-    draft.folder.phrases.size > 0 and every phrase in draft.folder.phrases {
-      says_something(phrase, query, filler, families)
-        and is_quoted(phrase, results)
-        and phrase.size <= options.max_words
-    }
-  }
-
-  claim every draft in result.drafts {
-    label_fits(draft.folder, results, families, options.overlap_percent)
-  }
-
   // No phrase is hidden while both limits leave room, or while a folder with fewer results lies
-  // wholly inside another.
+  // wholly inside another. This isn't claimed on `group`, which doesn't return the shared phrases.
   claim every phrase in result.shared {
-    hidden.is_fairly_treated(
-      phrase.owners,
-      result.drafts,
-      min(options.max_folders, options.max_candidates),
-    )
+    hidden.is_fairly_treated(phrase.owners, result.drafts, options.folder_limit())
   }
 
-  claim are_distinct(folders_of(result.drafts), options.overlap_percent)
-  claim result.drafts.size <= options.max_folders and is_ranked(folders_of(result.drafts))
-  claim if result.drafts.is_empty() and options.max_folders > 0 and options.max_candidates > 0 {
+  // These two take a lemma. The callers prove all else from the claims of the stages.
+  claim if result.shared.is_empty() {
     share_no_word(results, options.min_results, query, filler, families)
   }
 
-  text = corpus.Corpus.new(results, query, filler, families)
+  claim every draft in result.drafts {
+    draft.fits_the_text(result.shared, results, query, filler, families)
+  }
+
+  // Number the words, and find the phrases that enough results share.
+  corpus = Corpus.new(results, query, filler, families)
   limits = suffix_tree.Limits { max_words: options.max_words, min_results: options.min_results }
-  shared = phrases.ranked(text, suffix_tree.build(text, limits))
-  proof shared_words.no_word_is_shared(text, results, options.min_results, query, filler)
+  shared = phrases.ranked(corpus, suffix_tree.build(corpus, limits))
 
-  merged = clusters.merge(
-    clusters.candidates(shared, options.max_candidates),
-    options.overlap_percent,
-    proof_only(shared),
-  )
-  all = merged.map(cluster => folders.from_cluster(cluster, shared, text, results))
+  // Merge the best phrases into clusters, and make a folder of each.
+  candidates = clusters.candidates(shared, options.max_candidates)
+  merged = clusters.merge(candidates, options.overlap_percent, proof_only(shared))
+  drafts = merged.map(cluster => folders.from_cluster(cluster, shared, corpus, results))
 
-  prove are_distinct(folders_of(all), options.overlap_percent)
-  limit = min(options.max_folders, options.max_candidates)
-  shown = hidden.uncover(best(all, options.max_folders), limit, shared, text, results)
-  prove every draft in shown { draft.is_made_of(shared, results) }
-  prove every draft in shown {
-    draft.fits_the_text(shared, results, query, filler, families)
-  } by {
-    folders.made_draft_fits_the_text(draft, shared, text, results, query, filler)
-  }
+  // Keep the best folders, and make room for the phrases that those would hide.
+  limit = options.folder_limit()
+  shown = hidden.uncover(ranking.best(drafts, limit), limit, shared, corpus, results)
 
-  prove every draft in shown { draft.is_like_its_label(shared, options.overlap_percent) }
-  prove every draft in shown {
-    label_fits(draft.folder, results, families, options.overlap_percent)
-  }
+  proof shared_words.no_word_is_shared(corpus, results, options.min_results, query, filler)
+  proof folders.made_drafts_fit_the_text(shown, shared, corpus, results, query, filler)
 
-  Selection { drafts: best(shown, options.max_folders), shared }
+  // The folders for hidden phrases weren't added in order of score.
+  Selection { drafts: ranking.best_first(shown), shared }
 }
+
+// The limit on candidates holds for folders too, even those of hidden phrases.
+fn Options.folder_limit(self) -> Size { min(@max_folders, @max_candidates) }
 
 fn Selection.grouping(self, result_count: Size) -> Grouping {
   chosen = @drafts.map(draft => draft.folder)
-  Grouping { folders: chosen, leftovers: leftovers(chosen, result_count) }
-}
-
-// A tie goes to the folder with the better label.
-fn best(take all: List<Draft>, count: Size) -> List<Draft> {
-  proved require every draft in all { draft.folder.score >= 0 and draft.ranks.size > 0 }
-  claim result.size == min(count, (old all).size) and is_ranked(folders_of(result))
-  claim every draft in result { (old all).has(draft) }
-
-  claim if (old all).size <= count {
-    every draft in old all { result.has(draft) }
-  }
-
-  // No folder is dropped for one with a lower score.
-  claim every draft in old all {
-    result.has(draft) or every kept in result { kept.folder.score >= draft.folder.score }
-  }
-
-  claim every percent: Int {
-    if are_distinct(folders_of(old all), percent) { are_distinct(folders_of(result), percent) }
-  }
-
-  all.sort_by(draft => (-draft.folder.score, draft.ranks[0]))
-  all.truncate(count)
-  all
-}
-
-fn leftovers(chosen: [Folder], result_count: Size) -> List<Size> {
-  claim is_ascending(result)
-  claim every position: Int {
-    lists(result, position) == (0 <= position < result_count and not is_filed(position, chosen))
-  }
-
-  var filed = BitSet.new()
-  for done, folder in chosen {
-    invariant every position: Int { filed.has(position) == is_filed(position, chosen[..done]) }
-
-    filed.add_all(BitSet.of(folder.members))
-  }
-
-  filed.complement(result_count).list()
+  Grouping { folders: chosen, leftovers: ranking.leftovers(chosen, result_count) }
 }

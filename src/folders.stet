@@ -42,7 +42,7 @@ pub fn from_cluster(
   results: [SearchResult],
 ) -> Draft {
   // Requiring `stands_for` here would stop an importer from proving `must not panic`, since it
-  // calls `unicode.name_key`. So what follows from that is left to `made_draft_fits_the_text`.
+  // calls `unicode.name_key`. So what follows from that is left to `made_drafts_fit_the_text`.
   proved require corpus.has_shape_of(results)
     and every phrase in phrases { phrase.is_sound(corpus) }
   proved require cluster.is_sound(phrases)
@@ -149,7 +149,25 @@ pub spec fn Draft.is_like_its_label(self, phrases: [Phrase], percent: Int) -> Bo
   clusters.are_like_first(@ranks, @folder.members, phrases, percent)
 }
 
-pub proof fn made_draft_fits_the_text(
+pub proof fn made_drafts_fit_the_text(
+  drafts: [Draft],
+  phrases: [Phrase],
+  corpus: Corpus,
+  results: [SearchResult],
+  query: [Text],
+  filler: [Text],
+) {
+  require corpus.stands_for(results), corpus.has_roles_from(query, filler)
+  require every draft in drafts { draft.is_made_of(phrases, results) }
+  require every phrase in phrases { phrase.is_sound(corpus) }
+  claim every draft in drafts {
+    draft.fits_the_text(phrases, results, query, filler, corpus.families)
+  } by {
+    made_draft_fits_the_text(draft, phrases, corpus, results, query, filler)
+  }
+}
+
+proof fn made_draft_fits_the_text(
   draft: Draft,
   phrases: [Phrase],
   corpus: Corpus,

@@ -1,0 +1,60 @@
+// Puts folders in order, keeps the best, and finds the results that those leave over.
+
+import bitset { BitSet }
+
+import ./folders { Draft, Folder, folders_of }
+import ./rules { are_distinct, is_ascending, is_filed, is_ranked, lists }
+
+// Sorts folders by their scores. A tie goes to the one with the better label.
+pub fn best_first(take all: List<Draft>) -> List<Draft> {
+  proved require every draft in all { draft.folder.score >= 0 and draft.ranks.size > 0 }
+  claim result.size == (old all).size and is_ranked(folders_of(result))
+  claim every draft in result { (old all).has(draft) }
+  claim every draft in old all { result.has(draft) }
+  claim every percent: Int {
+    if are_distinct(folders_of(old all), percent) { are_distinct(folders_of(result), percent) }
+  }
+
+  all.sort_by(draft => (-draft.folder.score, draft.ranks[0]))
+  all
+}
+
+// Returns at most `count` of the folders, best first.
+pub fn best(take all: List<Draft>, count: Size) -> List<Draft> {
+  proved require every draft in all { draft.folder.score >= 0 and draft.ranks.size > 0 }
+  claim result.size == min(count, (old all).size) and is_ranked(folders_of(result))
+  claim every draft in result { (old all).has(draft) }
+
+  claim if (old all).size <= count {
+    every draft in old all { result.has(draft) }
+  }
+
+  // No folder is dropped for one with a lower score.
+  claim every draft in old all {
+    result.has(draft) or every kept in result { kept.folder.score >= draft.folder.score }
+  }
+
+  claim every percent: Int {
+    if are_distinct(folders_of(old all), percent) { are_distinct(folders_of(result), percent) }
+  }
+
+  var kept = best_first(all)
+  kept.truncate(count)
+  kept
+}
+
+pub fn leftovers(chosen: [Folder], result_count: Size) -> List<Size> {
+  claim is_ascending(result)
+  claim every position: Int {
+    lists(result, position) == (0 <= position < result_count and not is_filed(position, chosen))
+  }
+
+  var filed = BitSet.new()
+  for done, folder in chosen {
+    invariant every position: Int { filed.has(position) == is_filed(position, chosen[..done]) }
+
+    filed.add_all(BitSet.of(folder.members))
+  }
+
+  filed.complement(result_count).list()
+}
