@@ -4,7 +4,7 @@
 // small steps can join two topics that have no result in common. Here a cluster, and each of its
 // phrases, has to stay like its best phrase, which will be its label.
 
-import ./phrases { Phrase }
+import ./phrases { Phrase, by_results }
 import ./result_set { ResultSet }
 import ./rules { is_ascending, lists, share_most }
 
@@ -41,23 +41,7 @@ pub fn candidates(phrases: [Phrase], limit: Size) -> List<Cluster> {
   claim every cluster in result { cluster.is_unmerged(phrases) }
   claim if phrases.size > 0 and limit > 0 { result.size > 0 }
 
-  var clusters = List<Cluster>(), positions = Map<List<Size>, Size>()
-  for rank, phrase in phrases {
-    invariant every owners, at in positions {
-      at < clusters.size and clusters[at].members.items() == owners
-    }
-
-    invariant every cluster in clusters { cluster.is_unmerged(phrases) and cluster.ranks[0] < rank }
-
-    if positions.get(phrase.owners) is some(position) {
-      clusters[position].ranks.push(rank)
-    } else if clusters.size < limit {
-      positions[phrase.owners] = clusters.size
-      clusters.push(Cluster([rank], phrase.owners))
-    }
-  }
-
-  clusters
+  by_results(phrases, _ => true, limit).map(ranks => Cluster(ranks, phrases[ranks[0]].owners))
 }
 
 // Merges clusters that have mostly the same members. One that can't join another stays as it is, or

@@ -1,10 +1,6 @@
 import random
 
-import ./samples { listed }
-
-fn phrases_in(owner_lists: [List<Size>]) -> List<Phrase> {
-  owner_lists.map(owners => Phrase { words: [], weight: 2, owners, places: [] })
-}
+import ./samples { listed, phrases_in }
 
 fn outline(clusters: [Cluster]) -> List<Text> {
   clusters.map(cluster => "phrases {cluster.ranks.sorted()} in {listed(cluster.members)}")

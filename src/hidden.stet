@@ -5,7 +5,7 @@ import bitset { BitSet }
 import ./clusters { Cluster, OverlapPercent, all_cover }
 import ./corpus { Corpus, SearchResult }
 import ./folders { Draft, folders_of }
-import ./phrases { Phrase }
+import ./phrases { Phrase, by_results }
 import ./rules { are_distinct, is_ascending, lists, share_most }
 
 // Gives each hidden phrase a folder, best first. Once there are `limit` folders, a phrase can only
@@ -40,12 +40,13 @@ pub fn uncover(
   }
 
   var filed = members_of(shown), is_subfolder = find_subfolders(shown)
-  hidden = hidden_by_results(phrases, filed)
-  for owners, ranks in hidden {
+  hidden = by_results(phrases, phrase => are_left_over(phrase.owners, filed), phrases.size)
+  for done, ranks in hidden {
     // This is why the subfolders needn't be found again.
     invariant are_current(shown, is_subfolder, filed)
     invariant every phrase in phrases {
-      if are_left_over(phrase.owners, filed) and not _rest.has(phrase.owners) {
+      if are_left_over(phrase.owners, filed)
+          and not hidden[done..].any(later => phrases[later[0]].owners == phrase.owners) {
         shown.size >= limit and none_is_smaller(shown, is_subfolder, phrase.owners.size)
       }
     }
@@ -55,6 +56,7 @@ pub fn uncover(
     }
 
     // A better phrase's new folder may have some of these results.
+    owners = phrases[ranks[0]].owners
     if not are_left_over(owners, filed) { continue }
 
     if shown.size >= limit {
@@ -110,23 +112,6 @@ fn members_of(shown: [Draft]) -> BitSet {
   for draft in shown { members.add_all(BitSet.of(draft.folder.members)) }
 
   members
-}
-
-// Returns the ranks of the hidden phrases, best first, under the results that they're in.
-fn hidden_by_results(phrases: [Phrase], filed: BitSet) -> Map<List<Size>, List<Size>> {
-  claim every owners, ranks in result { all_cover(ranks, owners, phrases) }
-  claim every phrase in phrases {
-    if are_left_over(phrase.owners, filed) { result.has(phrase.owners) }
-  }
-
-  var found = Map<List<Size>, List<Size>>()
-  for rank, phrase in phrases {
-    invariant every owners, ranks in found { all_cover(ranks, owners, phrases) and ranks[0] < rank }
-
-    if are_left_over(phrase.owners, filed) { found.get_or_insert(phrase.owners, []).push(rank) }
-  }
-
-  found
 }
 
 fn are_left_over(owners: [Size], filed: BitSet) -> Bool {

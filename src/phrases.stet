@@ -36,6 +36,44 @@ pub fn ranked(corpus: Corpus, nodes: [Node]) -> List<Phrase> {
   phrases
 }
 
+// Gathers the ranks of the wanted phrases into a list for each set of results that they're in, up
+// to `limit` lists. Each list has its best phrase first, and the lists are in order of those.
+pub fn by_results(
+  phrases: [Phrase],
+  is_wanted: pure fn(Phrase) -> Bool,
+  limit: Size,
+) -> List<List<Size>> {
+  claim every ranks in result { have_same_owners(ranks, phrases) }
+  claim result.size >= limit or every phrase in phrases {
+    if is_wanted(phrase) {
+      any ranks in result { phrases[ranks[0]].owners == phrase.owners }
+    }
+  }
+
+  var gathered = List<List<Size>>(), positions = Map<List<Size>, Size>()
+  for rank, phrase in phrases {
+    invariant every ranks in gathered { have_same_owners(ranks, phrases) and ranks[0] < rank }
+    invariant every owners, at in positions {
+      at < gathered.size and phrases[gathered[at][0]].owners == owners
+    }
+
+    invariant gathered.size >= limit or every earlier in phrases[..rank] {
+      if is_wanted(earlier) { positions.has(earlier.owners) }
+    }
+
+    if not is_wanted(phrase) { continue }
+
+    if positions.get(phrase.owners) is some(at) {
+      gathered[at].push(rank)
+    } else if gathered.size < limit {
+      positions[phrase.owners] = gathered.size
+      gathered.push([rank])
+    }
+  }
+
+  gathered
+}
+
 // Returns the node's phrase without any filler at its end, unless no content word is left.
 fn phrase_of(corpus: Corpus, node: Node) -> Phrase? {
   proved require node.is_sound(corpus) and node.places.size > 0
@@ -87,6 +125,13 @@ pub spec fn Phrase.is_from(self, node: Node) -> Bool {
   @words.size <= node.depth
     and @places == node.places
     and @owners == suffix_tree.owners(node.places)
+}
+
+// Whether the phrases at these ranks are in exactly the same results, and the best comes first.
+pub spec fn have_same_owners(ranks: [Size], phrases: [Phrase]) -> Bool {
+  ranks.size > 0 and every rank in ranks {
+    ranks[0] <= rank < phrases.size and phrases[rank].owners == phrases[ranks[0]].owners
+  }
 }
 
 // Whether a result contains the phrase at one of these ranks.

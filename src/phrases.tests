@@ -1,4 +1,4 @@
-import ./samples { corpus_of, spelled }
+import ./samples { corpus_of, phrases_in, spelled }
 
 // Lists the phrases in order, each with its score.
 fn scored(texts: [Str]) -> List<Text> {
@@ -36,4 +36,11 @@ test "cutting filler off doesn't leave a second copy of a phrase, with fewer res
 
 test "a tie goes to the longer phrase, and then to the earlier one" {
   expect scored(["z. y. w x", "y. z. w x", "y. z", "y. z"]) == ["w x: 8", "z: 8", "y: 8", "x: 4"]
+}
+
+test "phrases are gathered by their results, best first, up to a limit" {
+  shared = phrases_in([[2, 3], [0, 1], [4, 5], [0, 1], [2, 3]])
+  expect by_results(shared, _ => true, 5) == [[0, 4], [1, 3], [2]]
+  expect by_results(shared, _ => true, 2) == [[0, 4], [1, 3]]
+  expect by_results(shared, phrase => not phrase.owners.has(2), 2) == [[1, 3], [2]]
 }

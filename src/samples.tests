@@ -4,6 +4,7 @@ import unicode
 
 import ./corpus { Corpus, SearchResult, TermId }
 import ./folders { Folder }
+import ./phrases { Phrase }
 import ./result_set { ResultSet }
 
 pub fn words(text: Str) -> List<Text> { text.words().map(word => Text(word)) }
@@ -24,6 +25,11 @@ pub fn folder_with(phrases: [Str], members: [Size], score: Int) -> Folder {
 // The results of a search for "crane", with "the", "of" and "a" as filler.
 pub fn corpus_of(texts: [Str]) -> Corpus {
   Corpus.new(results_of(texts), words("crane"), words("the of a"))
+}
+
+// Phrases that are in these results, and have no words.
+pub fn phrases_in(owner_lists: [List<Size>]) -> List<Phrase> {
+  owner_lists.map(owners => Phrase { words: [], weight: 2, owners, places: [] })
 }
 
 // The words, in lower case, that these numbers stand for.
