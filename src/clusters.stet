@@ -4,66 +4,92 @@
 // small steps can join two topics that have no result in common. Here a cluster, and each of its
 // phrases, has to stay like its best phrase, which will be its label.
 
-import ./phrases { Phrase, by_results }
+import ./phrases { Phrase, by_results, have_same_owners }
 import ./result_set { ResultSet }
-import ./rules { is_ascending, lists, share_most }
+import ./rules { is_ascending, share_most }
 
 // At 100, not even two clusters with the very same members would merge.
 pub type OverlapPercent = Int where 0 <= it < 100
 
-pub data Cluster {
-  // Positions in the list of phrases. The first is the label's.
+// Phrases that are in exactly the same results, and so are merged as one.
+pub data Candidate {
+  // Positions in the list of phrases, best first.
   ranks: List<Size>,
 
-  // The results that contain any of those phrases.
+  owners: ResultSet,
+}
+
+pub data Cluster {
+  // The candidate with the best phrase, which is the label.
+  label: Frozen<Candidate>,
+
+  // Every candidate that has been merged into the cluster, including that one.
+  candidates: List<Frozen<Candidate>>,
+
+  // The results that any of those is in.
   members: ResultSet,
-
-  // Each set of results that one of those phrases covers. The first is the label's.
-  parts: List<Frozen<ResultSet>>,
 }
 
-// Returns a cluster of phrases that are each in exactly these results.
-pub fn Cluster.new(take ranks: List<Size>, owners: [Size]) -> Cluster {
-  proved require is_ascending(owners)
-  claim result.ranks == old ranks and result.members.items() == owners
-  claim result.parts.size == 1 and result.parts[0].items() == owners
-
-  members = ResultSet.of(owners)
-  proof same_members_sorted(members.items(), owners, (a, b) => a < b)
-  Cluster { ranks, members, parts: [Frozen.of(members)] }
-}
-
-// Returns a cluster for each set of results that some phrase covers exactly, up to `limit` of them.
-// The phrases have to be best first. Those with the same results count as one, so that the many
-// phrases of a copied page can't use up the limit.
-pub fn candidates(phrases: [Phrase], limit: Size) -> List<Cluster> {
+pub fn Candidate.new(take ranks: List<Size>, phrases: [Phrase]) -> Candidate {
+  proved require have_same_owners(ranks, phrases)
   proved require every phrase in phrases { phrase.owners.size > 0 and is_ascending(phrase.owners) }
-  claim every cluster in result { cluster.is_unmerged(phrases) }
+  claim result.ranks == old ranks and result.is_made_of(phrases)
+
+  listed = phrases[ranks[0]].owners
+  owners = ResultSet.of(listed)
+  proof same_members_sorted(owners.items(), listed, (a, b) => a < b)
+  Candidate { ranks, owners }
+}
+
+// Returns a cluster of just this candidate.
+pub fn Cluster.new(take candidate: Candidate) -> Cluster {
+  claim every percent: OverlapPercent {
+    if result.members.items().size > 0 { result.is_like_its_label(percent) }
+  }
+
+  label = Frozen.of(candidate)
+  Cluster { label, candidates: [label], members: label.owners }
+}
+
+// Returns the ranks of all of the cluster's phrases, best first.
+pub fn Cluster.ranks(self) -> List<Size> {
+  claim every rank: Size {
+    result.has(rank) == any candidate in @candidates { candidate.ranks.has(rank) }
+  }
+
+  claim every rank in result { result[0] <= rank }
+
+  @candidates.flat_map(candidate => candidate.ranks).sorted()
+}
+
+// Returns the best candidates, up to `limit` of them. The phrases have to be best first. Those with
+// the same results count as one, so that the many phrases of a copied page can't use up the limit.
+pub fn candidates(phrases: [Phrase], limit: Size) -> List<Candidate> {
+  proved require every phrase in phrases { phrase.owners.size > 0 and is_ascending(phrase.owners) }
+  claim every candidate in result { candidate.is_made_of(phrases) }
   claim if phrases.size > 0 and limit > 0 { result.size > 0 }
 
-  by_results(phrases, _ => true, limit).map(ranks => Cluster(ranks, phrases[ranks[0]].owners))
+  by_results(phrases, _ => true, limit).map(ranks => Candidate(ranks, phrases))
 }
 
-// Merges clusters that have mostly the same members. One that can't join another stays as it is, or
-// is left out if it's like one that's returned. They have to come in order of their labels.
+// Merges candidates that have mostly the same results. One that can't join a cluster gets its own,
+// or is left out if it's like one that's returned. They have to come best first.
 pub fn merge(
-  clusters: [Cluster],
+  candidates: [Candidate],
   percent: OverlapPercent,
   phrases: ProofOnly<List<Phrase>>,
 ) -> List<Frozen<Cluster>> {
-  proved require every cluster in clusters { cluster.is_unmerged(phrases) }
-  claim every cluster in result { cluster.is_valid(phrases, percent) }
-  claim are_apart(result, percent)
-  claim if clusters.size > 0 { result.size > 0 }
-
-  prove every cluster in clusters { cluster.is_valid(phrases, percent) } by {
-    unmerged_is_valid(cluster, phrases, percent)
-  }
+  proved require every candidate in candidates { candidate.is_made_of(phrases) }
+  claim are_well_merged(result, phrases, percent)
+  claim if candidates.size > 0 { result.size > 0 }
 
   var merged = List<Frozen<Cluster>>(), refused = List<Cluster>()
-  for cluster in clusters {
-    invariant every other in refused { clusters.has(other) }
+  for candidate in candidates {
+    invariant every other in refused {
+      other.is_made_of(phrases) and other.is_like_its_label(percent)
+    }
 
+    cluster = Cluster(candidate)
     if not is_like_any(cluster, merged, percent) {
       merged.push(Frozen.of(cluster))
     } else if merged_into(copy merged, cluster, percent, phrases) is some(grown) {
@@ -90,65 +116,82 @@ fn merged_into(
   percent: OverlapPercent,
   phrases: ProofOnly<List<Phrase>>,
 ) -> List<Frozen<Cluster>>? {
-  proved require cluster.is_valid(phrases, percent)
-    and every other in others { other.is_valid(phrases, percent) }
-  proved require are_apart(others, percent)
+  proved require cluster.is_made_of(phrases) and cluster.is_like_its_label(percent)
+  proved require are_well_merged(others, phrases, percent)
   claim if result is some(merged) {
-    are_apart(merged, percent)
-      and merged.size > 0
-      and every other in merged { other.is_valid(phrases, percent) }
+    are_well_merged(merged, phrases, percent) and merged.size > 0
   }
 
-  var position = others.size
+  // The grown cluster goes where the earliest of those that it joined was, since it has that one's
+  // label. That keeps the list in order of labels, so a later candidate tries the best ones first.
+  var earliest_joined = others.size
   while is_like_any(cluster, others, percent) {
     decreases others.size
-    invariant cluster.is_valid(phrases, percent)
-      and every other in others { other.is_valid(phrases, percent) }
-    invariant are_apart(others, percent)
+    invariant cluster.is_made_of(phrases) and cluster.is_like_its_label(percent)
+    invariant are_well_merged(others, phrases, percent)
 
-    at = try others.find_where(other => can_join(other, cluster, percent))
-    proof joined_is_valid(others[at], cluster, phrases, percent)
-    cluster = joined(others.remove(at), cluster)
-    position = min(position, at)
+    (at, both) = try first_join(others, cluster, percent, phrases)
+    others.remove(at)
+    cluster = both
+    earliest_joined = min(earliest_joined, at)
   }
 
-  others.insert(position, Frozen.of(cluster))
+  others.insert(earliest_joined, Frozen.of(cluster))
   others
+}
+
+// Returns the position of the first of the others that a cluster can join, and what they'd make.
+fn first_join(
+  others: [Frozen<Cluster>],
+  cluster: Cluster,
+  percent: OverlapPercent,
+  phrases: ProofOnly<List<Phrase>>,
+) -> (Size, Cluster)? {
+  proved require cluster.is_made_of(phrases) and cluster.is_like_its_label(percent)
+  proved require are_well_merged(others, phrases, percent)
+  claim if result is some((at, both)) {
+    at < others.size and both.is_made_of(phrases) and both.is_like_its_label(percent)
+  }
+
+  for at, other in others {
+    // The one with the better label keeps it.
+    joined = if other.label.ranks[0] < cluster.label.ranks[0] {
+      other.absorbing(cluster, percent, phrases)
+    } else {
+      cluster.absorbing(other, percent, phrases)
+    }
+
+    if take joined is some(both) { return (at, both) }
+  }
+
+  none
+}
+
+// Returns the two as one cluster with this one's label. Returns none if they aren't alike, or if
+// that label wouldn't be like each of the other's phrases, and like the whole that they'd make.
+fn Cluster.absorbing(
+  self,
+  other: Cluster,
+  percent: OverlapPercent,
+  phrases: ProofOnly<List<Phrase>>,
+) -> Cluster? {
+  proved require @is_made_of(phrases) and @is_like_its_label(percent)
+  proved require other.is_made_of(phrases) and @label.ranks[0] <= other.label.ranks[0]
+  claim if result is some(both) { both.is_made_of(phrases) and both.is_like_its_label(percent) }
+
+  if not is_mostly_same(@members, other.members, percent) { return none }
+  if not other.candidates.all(added => is_mostly_same(added.owners, @label.owners, percent)) {
+    return none
+  }
+
+  members = @members.union(other.members)
+  if not is_mostly_same(members, @label.owners, percent) { return none }
+
+  Cluster { label: @label, candidates: copy @candidates + copy other.candidates, members }
 }
 
 fn is_like_any(cluster: Cluster, others: [Frozen<Cluster>], percent: OverlapPercent) -> Bool {
   others.any(other => is_mostly_same(other.members, cluster.members, percent))
-}
-
-fn can_join(a: Cluster, b: Cluster, percent: OverlapPercent) -> Bool {
-  proved require a.has_label() and b.has_label()
-
-  if a.ranks[0] < b.ranks[0] { a.can_absorb(b, percent) } else { b.can_absorb(a, percent) }
-}
-
-fn joined(a: Cluster, b: Cluster) -> Cluster {
-  proved require a.has_label() and b.has_label()
-
-  if a.ranks[0] < b.ranks[0] { a.absorbing(b) } else { b.absorbing(a) }
-}
-
-// Whether the two are alike, and this one's label is like each of the other's phrases, and like
-// the whole that they'd make.
-fn Cluster.can_absorb(self, other: Cluster, percent: OverlapPercent) -> Bool {
-  proved require @has_label()
-
-  label = @parts[0]
-  is_mostly_same(@members, other.members, percent)
-    and other.parts.all(part => is_mostly_same(part, label, percent))
-    and is_mostly_same(@members.union(other.members), label, percent)
-}
-
-fn Cluster.absorbing(self, other: Cluster) -> Cluster {
-  Cluster {
-    ranks: copy @ranks + copy other.ranks,
-    members: @members.union(other.members),
-    parts: copy @parts + copy other.parts,
-  }
 }
 
 // Whether the results that two sets share are more than `percent` of each.
@@ -159,100 +202,38 @@ fn is_mostly_same(a: ResultSet, b: ResultSet, percent: OverlapPercent) -> Bool {
   a.count_shared(b) * 100 > max(a.count(), b.count()) * percent
 }
 
-spec fn Cluster.has_label(self) -> Bool { @ranks.size > 0 and @parts.size > 0 }
+// Whether each of the candidate's phrases is in all of its owners, and in no other result.
+pub spec fn Candidate.is_made_of(self, phrases: [Phrase]) -> Bool {
+  have_same_owners(@ranks, phrases)
+    and @owners.items() == phrases[@ranks[0]].owners
+    and @owners.items().size > 0
+}
 
-// Whether the cluster has a phrase, and its members are just the results that have its phrases.
-pub spec fn Cluster.is_sound(self, phrases: [Phrase]) -> Bool {
-  @has_label()
-    and (every rank in @ranks { @ranks[0] <= rank < phrases.size })
+// Whether the cluster's fields are what their comments say. This is so however it was merged.
+pub spec fn Cluster.is_made_of(self, phrases: [Phrase]) -> Bool {
+  @label.is_made_of(phrases)
+    and (any candidate in @candidates { candidate.ranks.has(@label.ranks[0]) })
+    and (every candidate in @candidates {
+      candidate.is_made_of(phrases) and @label.ranks[0] <= candidate.ranks[0]
+    })
     and every position: Int {
-      @members.has(position) == any rank in @ranks { lists(phrases[rank].owners, position) }
+      @members.has(position) == any candidate in @candidates { candidate.owners.has(position) }
     }
 }
 
-// Whether each of the cluster's phrases is in all of its members, and no other result.
-pub spec fn Cluster.is_unmerged(self, phrases: [Phrase]) -> Bool {
-  owners = @members.items()
-  @has_label()
-    and owners.size > 0
-    and @parts[0].items() == owners
-    and all_cover(@ranks, owners, phrases)
+// Whether the cluster, and each of its candidates, covers mostly the same results as its label.
+// This is the rule that merging has to keep.
+pub spec fn Cluster.is_like_its_label(self, percent: Int) -> Bool {
+  labeled = @label.owners.items()
+  share_most(@members.items(), labeled, percent)
+    and every candidate in @candidates { share_most(candidate.owners.items(), labeled, percent) }
 }
 
-// Whether each of these phrases is in exactly these results, and the best of them comes first.
-pub spec fn all_cover(ranks: [Size], owners: [Int], phrases: [Phrase]) -> Bool {
-  ranks.size > 0 and every rank in ranks {
-    ranks[0] <= rank < phrases.size and phrases[rank].owners == owners
-  }
-}
-
-// Whether the cluster is sound, has a part for each phrase, and is like its label throughout.
-pub spec fn Cluster.is_valid(self, phrases: [Phrase], percent: Int) -> Bool {
-  @is_sound(phrases)
-    and @parts[0].items() == phrases[@ranks[0]].owners
-    and (every rank in @ranks {
-      any part in @parts { part.items() == phrases[rank].owners }
-    })
-    and are_like_first(@ranks, @members.items(), phrases, percent)
-}
-
-// Whether the members, and the results of each of these phrases, are mostly those of the first.
-pub spec fn are_like_first(ranks: [Size], members: [Int], phrases: [Phrase], percent: Int) -> Bool {
-  if ranks.is_empty() or ranks[0] >= phrases.size { return false }
-
-  labeled = phrases[ranks[0]].owners
-  share_most(members, labeled, percent) and every rank in ranks {
-    rank < phrases.size and share_most(phrases[rank].owners, labeled, percent)
-  }
-}
-
-pub spec fn are_apart(clusters: [Frozen<Cluster>], percent: Int) -> Bool {
+// Whether each cluster meets both of those conditions, and no two have mostly the same members.
+pub spec fn are_well_merged(clusters: [Frozen<Cluster>], phrases: [Phrase], percent: Int) -> Bool {
   every i, a in clusters {
-    every j, b in clusters {
+    a.is_made_of(phrases) and a.is_like_its_label(percent) and every j, b in clusters {
       i == j or not share_most(a.members.items(), b.members.items(), percent)
     }
   }
-}
-
-pub proof fn unmerged_is_valid(cluster: Cluster, phrases: [Phrase], percent: OverlapPercent) {
-  require cluster.is_unmerged(phrases)
-  claim cluster.is_valid(phrases, percent)
-
-  prove every position: Int {
-    cluster.members.has(position) == lists(phrases[cluster.ranks[0]].owners, position)
-  }
-}
-
-proof fn joined_is_valid(a: Cluster, b: Cluster, phrases: [Phrase], percent: OverlapPercent) {
-  require a.is_valid(phrases, percent), b.is_valid(phrases, percent), can_join(a, b, percent)
-  claim if joined(a, b) returns both { both.is_valid(phrases, percent) }
-
-  // The one with the better label absorbs the other.
-  if joined(a, b) returns both {
-    if a.ranks[0] < b.ranks[0] {
-      union_is_valid(a, b, both, phrases, percent)
-    } else {
-      union_is_valid(b, a, both, phrases, percent)
-    }
-  }
-}
-
-proof fn union_is_valid(
-  better: Cluster,
-  worse: Cluster,
-  both: Cluster,
-  phrases: [Phrase],
-  percent: OverlapPercent,
-) {
-  require better.is_valid(phrases, percent), worse.is_valid(phrases, percent)
-  require better.ranks[0] <= worse.ranks[0]
-  require both.ranks == better.ranks + worse.ranks,
-    identical(both.parts, better.parts + worse.parts)
-  require every position: Int {
-    both.members.has(position) == (better.members.has(position) or worse.members.has(position))
-  }
-
-  require every part in worse.parts { share_most(part.items(), better.parts[0].items(), percent) }
-  require share_most(both.members.items(), better.parts[0].items(), percent)
-  claim both.is_valid(phrases, percent)
 }

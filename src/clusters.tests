@@ -3,7 +3,7 @@ import random
 import ./samples { listed, phrases_in }
 
 fn outline(clusters: [Cluster]) -> List<Text> {
-  clusters.map(cluster => "phrases {cluster.ranks.sorted()} in {listed(cluster.members)}")
+  clusters.map(cluster => "phrases {cluster.ranks()} in {listed(cluster.members)}")
 }
 
 fn merged(owner_lists: [List<Size>], percent: OverlapPercent = 50) -> List<Text> {
@@ -12,7 +12,8 @@ fn merged(owner_lists: [List<Size>], percent: OverlapPercent = 50) -> List<Text>
 }
 
 test "phrases with the same results count once toward the limit" {
-  expect outline(candidates(phrases_in([[0, 1], [0, 1], [2, 3], [4, 5], [0, 1]]), 2))
+  shared = phrases_in([[0, 1], [0, 1], [2, 3], [4, 5], [0, 1]])
+  expect outline(candidates(shared, 2).map(candidate => Cluster(candidate)))
     == ["phrases [0, 1, 4] in [0, 1]", "phrases [2] in [2, 3]"]
 }
 
@@ -73,8 +74,9 @@ test "a phrase is in one cluster, or else it's like one" (seed: u32, percent: Ov
   }))
 
   kept = merge(candidates(shared, 100), percent, proof_only(shared))
-  for rank, phrase in shared {
-    homes = kept.count(cluster => cluster.ranks.has(rank))
-    expect homes == 1 or (homes == 0 and is_like_any(Cluster([rank], phrase.owners), kept, percent))
+  for rank in 0..shared.size {
+    alone = Cluster(Candidate([rank], shared))
+    homes = kept.count(cluster => cluster.ranks().has(rank))
+    expect homes == 1 or (homes == 0 and is_like_any(alone, kept, percent))
   }
 }

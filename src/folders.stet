@@ -5,7 +5,7 @@ import bitset { BitSet }
 import ./clusters { Cluster }
 import ./corpus { Corpus, SearchResult, TermId }
 import ./phrases { Phrase, Weight, is_owner }
-import ./rules { is_ascending, leaves_none_out, lists, members_fit }
+import ./rules { is_ascending, leaves_none_out, lists, members_fit, share_most }
 import ./spellings { is_spelling_of, is_true_name, usual_spelling }
 
 pub data Folder {
@@ -45,12 +45,13 @@ pub fn from_cluster(
   // calls `unicode.name_key`. So what follows from that is left to `made_drafts_fit_the_text`.
   proved require corpus.has_shape_of(results)
     and every phrase in phrases { phrase.is_sound(corpus) }
-  proved require cluster.is_sound(phrases)
+  proved require cluster.is_made_of(phrases)
   claim result.is_made_of(phrases, results) and result.folder.members == cluster.members.items()
-  claim result.ranks[0] == cluster.ranks[0]
-    and every rank in result.ranks { cluster.ranks.has(rank) }
+  claim every percent: Int {
+    if cluster.is_like_its_label(percent) { result.is_like_its_label(phrases, percent) }
+  }
 
-  ranks = worth_listing(cluster.ranks.sorted(), phrases, corpus)
+  ranks = worth_listing(cluster.ranks(), phrases, corpus)
   folder = Folder {
     phrases: ranks.map(rank => usual_spelling(phrases[rank], results)),
     members: cluster.members.list(),
@@ -146,7 +147,12 @@ pub spec fn Draft.fits_the_text(
 // Whether the folder, and each of its phrases, covers mostly the same results as its label. This
 // comes from how its cluster was merged, and follows from neither of the others.
 pub spec fn Draft.is_like_its_label(self, phrases: [Phrase], percent: Int) -> Bool {
-  clusters.are_like_first(@ranks, @folder.members, phrases, percent)
+  if @ranks.is_empty() or @ranks[0] >= phrases.size { return false }
+
+  labeled = phrases[@ranks[0]].owners
+  share_most(@folder.members, labeled, percent) and every rank in @ranks {
+    rank < phrases.size and share_most(phrases[rank].owners, labeled, percent)
+  }
 }
 
 pub proof fn made_drafts_fit_the_text(

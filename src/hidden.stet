@@ -2,7 +2,7 @@
 
 import bitset { BitSet }
 
-import ./clusters { Cluster, OverlapPercent, all_cover }
+import ./clusters { Candidate, Cluster, OverlapPercent }
 import ./corpus { Corpus, SearchResult }
 import ./folders { Draft, folders_of }
 import ./phrases { Phrase, by_results }
@@ -66,7 +66,7 @@ pub fn uncover(
       is_subfolder.remove(at)
     }
 
-    added = own_folder(ranks, owners, phrases, corpus, results)
+    added = folders.from_cluster(Cluster(Candidate(ranks, phrases)), phrases, corpus, results)
     proof stay_distinct(shown, added)
     spec filed_before = filed
     filed.add_all(BitSet.of(owners))
@@ -76,33 +76,6 @@ pub fn uncover(
   }
 
   shown
-}
-
-// Makes a folder of phrases that are each in exactly these results.
-fn own_folder(
-  ranks: [Size],
-  owners: [Size],
-  phrases: [Phrase],
-  corpus: Corpus,
-  results: [SearchResult],
-) -> Draft {
-  proved require corpus.has_shape_of(results)
-    and every phrase in phrases { phrase.is_sound(corpus) }
-  proved require all_cover(ranks, owners, phrases)
-  claim result.folder.members == owners and owners.size > 0 and result.is_made_of(phrases, results)
-  claim every percent: OverlapPercent { result.is_like_its_label(phrases, percent) }
-
-  spec label = phrases[ranks[0]]
-  prove label.owners.has(label.places[0].owner)
-
-  cluster = Cluster(ranks, owners)
-  proof clusters.unmerged_is_valid(cluster, phrases, 0)
-  draft = folders.from_cluster(cluster, phrases, corpus, results)
-  prove every percent: OverlapPercent { draft.is_like_its_label(phrases, percent) } by {
-    clusters.unmerged_is_valid(cluster, phrases, percent)
-  }
-
-  draft
 }
 
 fn members_of(shown: [Draft]) -> BitSet {

@@ -6,6 +6,7 @@ type Position = Size where it < 200
 test "a set agrees with a plain one" (a: [Position], b: [Position]) {
   set = ResultSet.of(a)
   expect set.count() == Set.of(a).size
+  expect set.list() == Set.of(a).keys().sorted()
   expect set.count_shared(ResultSet.of(b)) == Set.of(a).intersection(Set.of(b)).size
   expect listed(set.union(ResultSet.of(b))) == Set.of(a + b).keys().sorted()
 }
