@@ -8,16 +8,16 @@ must not panic
 
 import ./src/clusters
 import ./src/corpus { Corpus }
-import ./src/folders { Draft }
+import ./src/folders { Draft, folders_of }
 import ./src/hidden
 import ./src/labels
 import ./src/matches
 import ./src/phrases { Phrase }
 import ./src/ranking
 import ./src/rules {
-  are_distinct, is_ascending, is_best_cut, is_content, is_filler, key_of, is_exact, is_filed,
-  is_in_bounds, is_quoted, is_ranked, is_reading_order, label_fits, leaves_none_out, length_of,
-  lists, members_fit, says_something, share_no_word,
+  are_distinct, is_ascending, is_best_cut, is_content, is_exact, is_fairly_treated, is_filed,
+  is_filler, is_in_bounds, is_quoted, is_ranked, is_reading_order, key_of, label_fits,
+  leaves_none_out, length_of, lists, members_fit, says_something, share_no_word,
 }
 import ./src/shared_words
 import ./src/suffix_tree
@@ -264,7 +264,7 @@ fn select(
   // No phrase is hidden while both limits leave room, or while a folder with fewer results lies
   // wholly inside another. This isn't claimed on `group`, which doesn't return the shared phrases.
   claim every phrase in result.shared {
-    hidden.is_fairly_treated(phrase.owners, result.drafts, options.folder_limit())
+    is_fairly_treated(phrase.owners, folders_of(result.drafts), options.folder_limit())
   }
 
   // These two take a lemma. The callers prove all else from the claims of the stages.
@@ -302,5 +302,5 @@ fn Options.folder_limit(self) -> Size { min(@max_folders, @max_candidates) }
 
 fn Selection.grouping(self, result_count: Size) -> Grouping {
   chosen = @drafts.map(draft => draft.folder)
-  Grouping { folders: chosen, leftovers: ranking.leftovers(chosen, result_count) }
+  Grouping { folders: chosen, leftovers: ranking.leftovers(@drafts, result_count) }
 }

@@ -4,13 +4,16 @@ import bitset { BitSet }
 
 import ./clusters { Candidate, Cluster, OverlapPercent }
 import ./corpus { Corpus, SearchResult }
-import ./folders { Draft, folders_of }
-import ./phrases { Phrase, by_results }
-import ./rules { are_distinct, is_ascending, lists, share_most }
+import ./folders { Draft, Folder, folders_of }
+import ./phrases { Phrase, by_results, have_same_owners }
+import ./ranking { filed_results }
+import ./rules {
+  are_distinct, is_ascending, is_fairly_treated, is_filed, is_subfolder, lies_in, lists, share_most,
+}
 
 // Gives each hidden phrase a folder, best first. Once there are `limit` folders, a phrase can only
-// take the place of the last subfolder that has fewer results. `shown` has to be best first, and
-// the new folders go at its end.
+// take the place of the lowest-ranked subfolder that has fewer results. `shown` has to be best
+// first, but what's returned may not be.
 //
 // One pass is enough. Removing a subfolder hides nothing, and a new folder shares no result with
 // another, so neither step changes which of the others are subfolders.
@@ -23,13 +26,10 @@ pub fn uncover(
 ) -> List<Draft> {
   proved require corpus.has_shape_of(results)
     and every phrase in phrases { phrase.is_sound(corpus) }
-  proved require every draft in shown {
-    is_ascending(draft.folder.members) and draft.folder.members.size > 0
-  }
-
-  claim every phrase in phrases { is_fairly_treated(phrase.owners, result, limit) }
+  proved require every draft in shown { draft.is_made_of(phrases, results) }
+  claim every phrase in phrases { is_fairly_treated(phrase.owners, folders_of(result), limit) }
   claim (old shown).size <= result.size <= max((old shown).size, limit)
-  claim every draft in result { (old shown).has(draft) or draft.is_made_of(phrases, results) }
+  claim every draft in result { draft.is_made_of(phrases, results) }
   claim every draft in result {
     (old shown).has(draft)
       or every percent: OverlapPercent { draft.is_like_its_label(phrases, percent) }
@@ -39,16 +39,16 @@ pub fn uncover(
     if are_distinct(folders_of(old shown), percent) { are_distinct(folders_of(result), percent) }
   }
 
-  var filed = members_of(shown), is_subfolder = find_subfolders(shown)
+  var filed = filed_results(shown), subfolders = find_subfolders(shown)
   hidden = by_results(phrases, phrase => are_left_over(phrase.owners, filed), phrases.size)
   for done, ranks in hidden {
     // This is why the subfolders needn't be found again.
-    invariant are_current(shown, is_subfolder, filed)
-    invariant every phrase in phrases {
-      if are_left_over(phrase.owners, filed)
-          and not hidden[done..].any(later => phrases[later[0]].owners == phrase.owners) {
-        shown.size >= limit and none_is_smaller(shown, is_subfolder, phrase.owners.size)
-      }
+    invariant are_current(folders_of(shown), subfolders, filed)
+    invariant every earlier in hidden[..done] {
+      passed = phrases[earlier[0]].owners
+      not are_left_over(passed, filed)
+        or (shown.size >= limit
+          and every at in subfolders { shown[at].folder.members.size >= passed.size })
     }
 
     invariant every percent: OverlapPercent {
@@ -59,149 +59,112 @@ pub fn uncover(
     owners = phrases[ranks[0]].owners
     if not are_left_over(owners, filed) { continue }
 
-    if shown.size >= limit {
-      at = last_smaller_subfolder(shown, is_subfolder, owners.size) else continue
-      proof subfolder_is_not_missed(shown, is_subfolder, filed, at)
-      shown.remove(at)
-      is_subfolder.remove(at)
+    spec before = folders_of(shown)
+    if shown.size < limit {
+      shown.push(own_folder(ranks, phrases, corpus, results))
+      proof new_folder_disturbs_none(before, folders_of(shown), before.size)
+    } else {
+      last =
+        subfolders.find_last_where(at => shown[at].folder.members.size < owners.size) else continue
+
+      replaced = subfolders.remove(last)
+      shown[replaced] = own_folder(ranks, phrases, corpus, results)
+      proof new_folder_disturbs_none(before, folders_of(shown), replaced)
     }
 
-    added = folders.from_cluster(Cluster(Candidate(ranks, phrases)), phrases, corpus, results)
-    proof stay_distinct(shown, added)
-    spec filed_before = filed
     filed.add_all(BitSet.of(owners))
-    proof new_folder_stands_alone(shown, is_subfolder, filed_before, added, filed)
-    shown.push(added)
-    is_subfolder.push(false)
   }
 
   shown
 }
 
-fn members_of(shown: [Draft]) -> BitSet {
-  claim every position: Int { result.has(position) == is_shown(position, shown) }
+// Makes a folder of phrases that are each in exactly the same results.
+fn own_folder(ranks: [Size], phrases: [Phrase], corpus: Corpus, results: [SearchResult]) -> Draft {
+  proved require corpus.has_shape_of(results)
+    and every phrase in phrases { phrase.is_sound(corpus) }
+  proved require have_same_owners(ranks, phrases)
+  claim result.folder.members == phrases[ranks[0]].owners and result.is_made_of(phrases, results)
+  claim every percent: OverlapPercent { result.is_like_its_label(phrases, percent) }
 
-  var members = BitSet.new()
-  for draft in shown { members.add_all(BitSet.of(draft.folder.members)) }
-
-  members
+  folders.from_cluster(Cluster(Candidate(ranks, phrases)), phrases, corpus, results)
 }
 
 fn are_left_over(owners: [Size], filed: BitSet) -> Bool {
   not owners.any(owner => filed.has(owner))
 }
 
-// Says of each folder whether it lies wholly inside a larger one.
-fn find_subfolders(shown: [Draft]) -> List<Bool> {
-  proved require every draft in shown { is_ascending(draft.folder.members) }
-  claim result.size == shown.size
-  claim every at, draft in shown { result[at] == lies_in_another(draft, shown) }
+// Returns the positions of the folders that lie wholly inside a larger one, in ascending order.
+fn find_subfolders(shown: [Draft]) -> List<Size> {
+  claim is_ascending(result)
+  claim every at: Int {
+    lists(result, at)
+      == (0 <= at < shown.size and is_subfolder(shown[at].folder, folders_of(shown)))
+  }
 
   sized = shown.map(draft => (draft.folder.members.size, BitSet.of(draft.folder.members)))
-  shown.map(draft => {
+  var found = List<Size>()
+  for at, draft in shown {
     inner = draft.folder.members
-    sized.any(((size, outer)) => inner.size < size and inner.all(member => outer.has(member)))
-  })
-}
-
-fn last_smaller_subfolder(shown: [Draft], is_subfolder: [Bool], size: Size) -> Size? {
-  proved require is_subfolder.size == shown.size
-  claim if result is some(at) {
-    at < shown.size and is_subfolder[at]
-  } else {
-    none_is_smaller(shown, is_subfolder, size)
+    if sized.any(((size, outer)) => inner.size < size and inner.all(member => outer.has(member))) {
+      found.push(at)
+    }
   }
 
-  for at, draft in reverse shown {
-    if is_subfolder[at] and draft.folder.members.size < size { return at }
-  }
-
-  none
+  found
 }
 
-// Whether a phrase in these results is hidden only if there are `limit` folders, and none with
-// fewer results lies wholly inside another.
-pub spec fn is_fairly_treated(owners: [Size], shown: [Draft], limit: Int) -> Bool {
-  (any owner in owners { is_shown(owner, shown) })
-    or (shown.size >= limit and every draft in shown {
-      draft.folder.members.size >= owners.size or not lies_in_another(draft, shown)
+// Whether `subfolders` and `filed` are still true of these folders.
+spec fn are_current(shown: [Folder], subfolders: [Size], filed: BitSet) -> Bool {
+  is_ascending(subfolders)
+    and (every at: Int {
+      lists(subfolders, at) == (0 <= at < shown.size and is_subfolder(shown[at], shown))
     })
+    and (every position: Int { filed.has(position) == is_filed(position, shown) })
+    and every folder in shown { folder.members.size > 0 }
 }
 
-pub spec fn is_shown(position: Int, shown: [Draft]) -> Bool {
-  any draft in shown { lists(draft.folder.members, position) }
+// Whether the only change is a new folder at `at`, which is at the end or in a subfolder's place,
+// and whose members were all left over.
+spec fn is_added_at(before: [Folder], after: [Folder], at: Int) -> Bool {
+  0 <= at <= before.size
+    and after.size == max(before.size, at + 1)
+    and (at == before.size or is_subfolder(before[at], before))
+    and (every i, folder in before { i == at or after[i].members == folder.members })
+    and after[at].members.size > 0
+    and every member in after[at].members { not is_filed(member, before) }
 }
 
-// No two folders have the same members, so the other is always larger.
-pub spec fn lies_in_another(draft: Draft, shown: [Draft]) -> Bool {
-  any other in shown { lies_in(draft.folder.members, other.folder.members) }
-}
-
-pub spec fn lies_in(inner: [Size], outer: [Size]) -> Bool {
-  inner.size < outer.size and every position in inner { lists(outer, position) }
-}
-
-// Whether `is_subfolder` and `filed` are true of these folders.
-spec fn are_current(shown: [Draft], is_subfolder: [Bool], filed: BitSet) -> Bool {
-  is_subfolder.size == shown.size
-    and (every at, draft in shown { is_subfolder[at] == lies_in_another(draft, shown) })
-    and (every position: Int { filed.has(position) == is_shown(position, shown) })
-    and every draft in shown { draft.folder.members.size > 0 }
-}
-
-spec fn none_is_smaller(shown: [Draft], is_subfolder: [Bool], size: Int) -> Bool {
-  is_subfolder.size == shown.size
-    and every at, draft in shown { draft.folder.members.size >= size or not is_subfolder[at] }
-}
-
-proof fn subfolder_is_not_missed(shown: [Draft], is_subfolder: [Bool], filed: BitSet, at: Size) {
-  require are_current(shown, is_subfolder, filed), at < shown.size, is_subfolder[at]
-  claim are_current(shown.without(at), is_subfolder.without(at), filed)
-
-  // The folder around it stays, and holds whatever it held.
-  rest = shown.without(at)
-  prove every draft in rest {
-    lies_in_another(draft, rest) == lies_in_another(draft, shown)
-  }
-}
-
-proof fn new_folder_stands_alone(
-  shown: [Draft],
-  is_subfolder: [Bool],
-  filed: BitSet,
-  added: Draft,
-  grown: BitSet,
-) {
-  require are_current(shown, is_subfolder, filed), added.folder.members.size > 0
-  require every member in added.folder.members { not filed.has(member) }
-  require every position: Int {
-    grown.has(position) == (filed.has(position) or lists(added.folder.members, position))
+proof fn new_folder_disturbs_none(before: [Folder], after: [Folder], at: Int) {
+  require is_added_at(before, after, at), every folder in before { folder.members.size > 0 }
+  claim every position: Int {
+    is_filed(position, after) == (is_filed(position, before) or lists(after[at].members, position))
   }
 
-  claim are_current(shown + [added], is_subfolder + [false], grown)
-
-  members = added.folder.members
-  prove every draft in shown {
-    not lists(draft.folder.members, members[0]) and not lists(members, draft.folder.members[0])
-  }
-}
-
-proof fn stay_distinct(shown: [Draft], added: Draft) {
-  require every draft in shown {
-    every member in draft.folder.members { not lists(added.folder.members, member) }
+  claim every i, folder in after {
+    is_subfolder(folder, after) == (i != at and is_subfolder(before[i], before))
   }
 
   claim every percent: OverlapPercent {
-    if are_distinct(folders_of(shown), percent) {
-      are_distinct(folders_of(shown + [added]), percent)
-    }
+    if are_distinct(before, percent) { are_distinct(after, percent) }
   } by {
-    prove every draft in shown {
-      not share_most(draft.folder.members, added.folder.members, percent)
-        and not share_most(added.folder.members, draft.folder.members, percent)
+    prove every i, folder in after {
+      if i != at {
+        not share_most(folder.members, after[at].members, percent)
+          and not share_most(after[at].members, folder.members, percent)
+      }
     } by {
-      disjoint_are_unlike(draft.folder.members, added.folder.members, percent)
+      disjoint_are_unlike(folder.members, after[at].members, percent)
     }
+  }
+
+  added = after[at].members
+  prove every folder in before {
+    not lists(folder.members, added[0]) and not lists(added, folder.members[0])
+  }
+
+  // The folder around a subfolder stays, and holds whatever that held.
+  prove if at < before.size {
+    any i, outer in after { i != at and lies_in(before[at].members, outer.members) }
   }
 }
 

@@ -44,7 +44,9 @@ pub fn by_results(
   limit: Size,
 ) -> List<List<Size>> {
   claim every ranks in result { have_same_owners(ranks, phrases) }
-  claim result.size >= limit or every phrase in phrases {
+
+  // A wanted phrase is only left out if the limit is reached.
+  claim limit <= result.size < phrases.size or every phrase in phrases {
     if is_wanted(phrase) {
       any ranks in result { phrases[ranks[0]].owners == phrase.owners }
     }
@@ -57,7 +59,8 @@ pub fn by_results(
       at < gathered.size and phrases[gathered[at][0]].owners == owners
     }
 
-    invariant gathered.size >= limit or every earlier in phrases[..rank] {
+    invariant gathered.size <= rank
+    invariant limit <= gathered.size < rank or every earlier in phrases[..rank] {
       if is_wanted(earlier) { positions.has(earlier.owners) }
     }
 

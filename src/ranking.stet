@@ -2,7 +2,7 @@
 
 import bitset { BitSet }
 
-import ./folders { Draft, Folder, folders_of }
+import ./folders { Draft, folders_of }
 import ./rules { are_distinct, is_ascending, is_filed, is_ranked, lists }
 
 // Sorts folders by their scores. A tie goes to the one with the better label.
@@ -43,18 +43,31 @@ pub fn best(take all: List<Draft>, count: Size) -> List<Draft> {
   kept
 }
 
-pub fn leftovers(chosen: [Folder], result_count: Size) -> List<Size> {
-  claim is_ascending(result)
+// Returns the results that are in at least one of these folders.
+pub fn filed_results(drafts: [Draft]) -> BitSet {
   claim every position: Int {
-    lists(result, position) == (0 <= position < result_count and not is_filed(position, chosen))
+    result.has(position) == is_filed(position, folders_of(drafts))
   }
 
   var filed = BitSet.new()
-  for done, folder in chosen {
-    invariant every position: Int { filed.has(position) == is_filed(position, chosen[..done]) }
+  for done, draft in drafts {
+    invariant every position: Int {
+      filed.has(position) == is_filed(position, folders_of(drafts)[..done])
+    }
 
-    filed.add_all(BitSet.of(folder.members))
+    filed.add_all(BitSet.of(draft.folder.members))
   }
 
-  filed.complement(result_count).list()
+  filed
+}
+
+// Returns the positions of the results that are in none of these folders.
+pub fn leftovers(drafts: [Draft], result_count: Size) -> List<Size> {
+  claim is_ascending(result)
+  claim every position: Int {
+    lists(result, position)
+      == (0 <= position < result_count and not is_filed(position, folders_of(drafts)))
+  }
+
+  filed_results(drafts).complement(result_count).list()
 }

@@ -41,6 +41,24 @@ pub spec fn are_distinct(folders: [Folder], percent: Int) -> Bool {
   }
 }
 
+// Whether a phrase in these results is hidden only if there are `limit` folders, and no subfolder
+// has fewer results than it.
+pub spec fn is_fairly_treated(owners: [Size], folders: [Folder], limit: Int) -> Bool {
+  (any owner in owners { is_filed(owner, folders) })
+    or (folders.size >= limit and every folder in folders {
+      folder.members.size >= owners.size or not is_subfolder(folder, folders)
+    })
+}
+
+// Whether a folder lies wholly inside another. No two have the same members, so that one is larger.
+pub spec fn is_subfolder(folder: Folder, folders: [Folder]) -> Bool {
+  any other in folders { lies_in(folder.members, other.members) }
+}
+
+pub spec fn lies_in(inner: [Size], outer: [Size]) -> Bool {
+  inner.size < outer.size and every position in inner { lists(outer, position) }
+}
+
 // Whether the folder, and each of its phrases, covers mostly the same results as its label.
 pub spec fn label_fits(
   folder: Folder,
