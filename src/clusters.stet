@@ -75,16 +75,16 @@ pub fn candidates(phrases: [Phrase], limit: Size) -> List<Candidate> {
 // Merges candidates that have mostly the same results. One that can't join a cluster gets its own,
 // or is left out if it's like one that's returned. They have to come best first.
 pub fn merge(
-  candidates: [Candidate],
+  take candidates: List<Candidate>,
   percent: OverlapPercent,
   phrases: ProofOnly<List<Phrase>>,
 ) -> List<Frozen<Cluster>> {
   proved require every candidate in candidates { candidate.is_made_of(phrases) }
   claim are_well_merged(result, phrases, percent)
-  claim if candidates.size > 0 { result.size > 0 }
+  claim if (old candidates).size > 0 { result.size > 0 }
 
   var merged = List<Frozen<Cluster>>(), refused = List<Cluster>()
-  for candidate in candidates {
+  for candidate in take candidates {
     invariant every other in refused {
       other.is_made_of(phrases) and other.is_like_its_label(percent)
     }

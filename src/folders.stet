@@ -86,7 +86,7 @@ fn worth_listing(ranks: [Size], phrases: [Phrase], corpus: Corpus) -> List<Size>
     if not adds_member and content.any(word => used_words.has(word)) { continue }
 
     listed.push(rank)
-    members.add_all(BitSet.of(phrase.owners))
+    for owner in phrase.owners { members.add(owner) }
     used_words.extend(content)
   }
 
