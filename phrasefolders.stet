@@ -179,6 +179,8 @@ pub fn group_with_matches(
     every found in all[i] {
       found.member < results.size
         and is_exact(found, results[found.member], draft.folder.phrases, families)
+        and is_reading_order(found.places)
+        and is_in_bounds(found, draft.folder, results)
     }
   } by {
     matches.sound_match_is_exact(found, draft, selection.shared, results, query, filler, families)
@@ -267,31 +269,35 @@ fn select(
     is_fairly_treated(phrase.owners, folders_of(result.drafts), options.folder_limit())
   }
 
-  // These two take a lemma. The callers prove all else from the claims of the stages.
-  claim if result.shared.is_empty() {
+  // The callers' proofs need these, and get all else from the claims of the stages.
+  claim every phrase in result.shared { phrase.words.size <= options.max_words }
+  claim are_distinct(folders_of(result.drafts), options.overlap_percent)
+  claim if result.drafts.is_empty() and options.folder_limit() > 0 {
     share_no_word(results, options.min_results, query, filler, families)
   }
 
   claim every draft in result.drafts {
     draft.fits_the_text(result.shared, results, query, filler, families)
+      and label_fits(draft.folder, results, families, options.overlap_percent)
   }
 
   // Number the words, and find the phrases that enough results share.
   corpus = Corpus.new(results, query, filler, families)
   limits = suffix_tree.Limits { max_words: options.max_words, min_results: options.min_results }
   shared = phrases.ranked(corpus, suffix_tree.build(corpus, limits))
+  proof shared_words.no_word_is_shared(corpus, results, options.min_results, query, filler)
 
   // Merge the best phrases into clusters, and make a folder of each.
+  percent = options.overlap_percent
   candidates = clusters.candidates(shared, options.max_candidates)
-  merged = clusters.merge(candidates, options.overlap_percent, proof_only(shared))
+  merged = clusters.merge(candidates, percent, proof_only(shared))
   drafts = merged.map(cluster => folders.from_cluster(cluster, shared, corpus, results))
+  prove are_distinct(folders_of(drafts), percent)
 
   // Keep the best folders, and make room for the phrases that those would hide.
   limit = options.folder_limit()
   shown = hidden.uncover(ranking.best(drafts, limit), limit, shared, corpus, results)
-
-  proof shared_words.no_word_is_shared(corpus, results, options.min_results, query, filler)
-  proof folders.made_drafts_fit_the_text(shown, shared, corpus, results, query, filler)
+  proof folders.drafts_fit_the_text(shown, shared, corpus, results, query, filler, percent)
 
   // The folders for hidden phrases weren't added in order of score.
   Selection { drafts: ranking.best_first(shown), shared }
@@ -301,6 +307,6 @@ fn select(
 fn Options.folder_limit(self) -> Size { min(@max_folders, @max_candidates) }
 
 fn Selection.grouping(self, result_count: Size) -> Grouping {
-  chosen = @drafts.map(draft => draft.folder)
-  Grouping { folders: chosen, leftovers: ranking.leftovers(@drafts, result_count) }
+  leftovers = ranking.leftovers(@drafts, result_count)
+  Grouping { folders: @drafts.map(draft => draft.folder), leftovers }
 }

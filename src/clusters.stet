@@ -4,9 +4,9 @@
 // small steps can join two topics that have no result in common. Here a cluster, and each of its
 // phrases, has to stay like its best phrase, which will be its label.
 
-import ./phrases { Phrase, by_results, have_same_owners }
+import ./phrases { Phrase, by_results, have_same_owners, is_owner }
 import ./result_set { ResultSet }
-import ./rules { is_ascending, share_most }
+import ./rules { is_ascending, lists, share_most }
 
 // At 100, not even two clusters with the very same members would merge.
 pub type OverlapPercent = Int where 0 <= it < 100
@@ -53,11 +53,7 @@ pub fn Cluster.new(take candidate: Candidate) -> Cluster {
 
 // Returns the ranks of all of the cluster's phrases, best first.
 pub fn Cluster.ranks(self) -> List<Size> {
-  claim every rank: Size {
-    result.has(rank) == any candidate in @candidates { candidate.ranks.has(rank) }
-  }
-
-  claim every rank in result { result[0] <= rank }
+  claim @has_ranks(result)
 
   @candidates.flat_map(candidate => candidate.ranks).sorted()
 }
@@ -229,11 +225,51 @@ pub spec fn Cluster.is_like_its_label(self, percent: Int) -> Bool {
     and every candidate in @candidates { share_most(candidate.owners.items(), labeled, percent) }
 }
 
-// Whether each cluster meets both of those conditions, and no two have mostly the same members.
+// Whether these are the ranks of all of the cluster's phrases, and the best comes first.
+pub spec fn Cluster.has_ranks(self, ranks: [Size]) -> Bool {
+  (every rank in ranks { ranks[0] <= rank }) and every rank: Size {
+    ranks.has(rank) == any candidate in @candidates { candidate.ranks.has(rank) }
+  }
+}
+
+// Whether each cluster is made of the phrases and like its label, and no two have mostly the same
+// members.
 pub spec fn are_well_merged(clusters: [Frozen<Cluster>], phrases: [Phrase], percent: Int) -> Bool {
   every i, a in clusters {
     a.is_made_of(phrases) and a.is_like_its_label(percent) and every j, b in clusters {
       i == j or not share_most(a.members.items(), b.members.items(), percent)
+    }
+  }
+}
+
+// Restates a cluster's conditions in terms of its phrases, which is how a folder sees it.
+pub proof fn ranks_describe_cluster(cluster: Cluster, ranks: [Size], phrases: [Phrase]) {
+  require cluster.is_made_of(phrases), cluster.has_ranks(ranks)
+  claim ranks.size > 0 and every rank in ranks { rank < phrases.size }
+  claim phrases[ranks[0]].owners == cluster.label.owners.items()
+  claim every position: Int {
+    cluster.members.has(position) == is_owner(position, ranks, phrases)
+  }
+
+  claim every percent: Int {
+    if cluster.is_like_its_label(percent) {
+      every rank in ranks {
+        share_most(phrases[rank].owners, phrases[ranks[0]].owners, percent)
+      }
+    }
+  }
+
+  prove ranks.has(cluster.label.ranks[0])
+  prove ranks[0] == cluster.label.ranks[0]
+  prove every rank in ranks {
+    rank < phrases.size
+      and any candidate in cluster.candidates { candidate.owners.items() == phrases[rank].owners }
+  }
+
+  prove every candidate in cluster.candidates { ranks.has(candidate.ranks[0]) }
+  prove every candidate in cluster.candidates {
+    every position: Int {
+      candidate.owners.has(position) == lists(phrases[candidate.ranks[0]].owners, position)
     }
   }
 }

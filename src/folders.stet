@@ -4,8 +4,8 @@ import bitset { BitSet }
 
 import ./clusters { Cluster }
 import ./corpus { Corpus, SearchResult, TermId }
-import ./phrases { Phrase, Weight, is_owner }
-import ./rules { is_ascending, leaves_none_out, lists, members_fit, share_most }
+import ./phrases { Phrase, Weight, has_place, is_owner }
+import ./rules { is_ascending, label_fits, leaves_none_out, lists, members_fit, share_most }
 import ./spellings { is_spelling_of, is_true_name, usual_spelling }
 
 pub data Folder {
@@ -42,7 +42,7 @@ pub fn from_cluster(
   results: [SearchResult],
 ) -> Draft {
   // Requiring `stands_for` here would stop an importer from proving `must not panic`, since it
-  // calls `unicode.name_key`. So what follows from that is left to `made_drafts_fit_the_text`.
+  // calls `unicode.name_key`. So what follows from that is left to `drafts_fit_the_text`.
   proved require corpus.has_shape_of(results)
     and every phrase in phrases { phrase.is_sound(corpus) }
   proved require cluster.is_made_of(phrases)
@@ -51,14 +51,16 @@ pub fn from_cluster(
     if cluster.is_like_its_label(percent) { result.is_like_its_label(phrases, percent) }
   }
 
-  ranks = worth_listing(cluster.ranks(), phrases, corpus)
+  all = cluster.ranks()
+  proof clusters.ranks_describe_cluster(cluster, all, phrases)
+  ranks = worth_listing(all, phrases, corpus)
   folder = Folder {
     phrases: ranks.map(rank => usual_spelling(phrases[rank], results)),
     members: cluster.members.list(),
     score: score_of(ranks, phrases),
   }
 
-  proof pigeonhole(phrases[ranks[0]].owners, owner => owner, folder.members)
+  proof owners_as_members(folder.members, ranks, phrases, corpus)
   Draft { folder, ranks }
 }
 
@@ -86,7 +88,7 @@ fn worth_listing(ranks: [Size], phrases: [Phrase], corpus: Corpus) -> List<Size>
     if not adds_member and content.any(word => used_words.has(word)) { continue }
 
     listed.push(rank)
-    for owner in phrase.owners { members.add(owner) }
+    members.add_all(BitSet.of(phrase.owners))
     used_words.extend(content)
   }
 
@@ -120,6 +122,7 @@ pub spec fn Draft.is_made_of(self, phrases: [Phrase], results: [SearchResult]) -
     and (every position: Int {
       lists(@folder.members, position) == is_owner(position, @ranks, phrases)
     })
+    and (every member in @folder.members { has_place(member, @ranks, phrases) })
     and is_ascending(@folder.members)
     and 0 < phrases[@ranks[0]].owners.size <= @folder.members.size
     and @folder.score >= 0
@@ -155,35 +158,60 @@ pub spec fn Draft.is_like_its_label(self, phrases: [Phrase], percent: Int) -> Bo
   }
 }
 
-pub proof fn made_drafts_fit_the_text(
+proof fn owners_as_members(members: [Size], ranks: [Size], phrases: [Phrase], corpus: Corpus) {
+  require ranks.size > 0
+  require every rank in ranks { rank < phrases.size and phrases[rank].is_sound(corpus) }
+  require every position: Int {
+    lists(members, position) == is_owner(position, ranks, phrases)
+  }
+
+  claim every member in members { has_place(member, ranks, phrases) }
+  claim 0 < phrases[ranks[0]].owners.size <= members.size
+
+  label = phrases[ranks[0]]
+  prove label.owners.has(label.places[0].owner)
+  prove every member in members { is_owner(member, ranks, phrases) }
+  prove every owner in label.owners { is_owner(owner, ranks, phrases) }
+  pigeonhole(label.owners, owner => owner, members)
+}
+
+pub proof fn drafts_fit_the_text(
   drafts: [Draft],
   phrases: [Phrase],
   corpus: Corpus,
   results: [SearchResult],
   query: [Text],
   filler: [Text],
+  percent: Int,
 ) {
   require corpus.stands_for(results), corpus.has_roles_from(query, filler)
-  require every draft in drafts { draft.is_made_of(phrases, results) }
+  require every draft in drafts {
+    draft.is_made_of(phrases, results) and draft.is_like_its_label(phrases, percent)
+  }
+
   require every phrase in phrases { phrase.is_sound(corpus) }
   claim every draft in drafts {
     draft.fits_the_text(phrases, results, query, filler, corpus.families)
+      and label_fits(draft.folder, results, corpus.families, percent)
   } by {
-    made_draft_fits_the_text(draft, phrases, corpus, results, query, filler)
+    draft_fits_the_text(draft, phrases, corpus, results, query, filler, percent)
   }
 }
 
-proof fn made_draft_fits_the_text(
+proof fn draft_fits_the_text(
   draft: Draft,
   phrases: [Phrase],
   corpus: Corpus,
   results: [SearchResult],
   query: [Text],
   filler: [Text],
+  percent: Int,
 ) {
   require corpus.stands_for(results), corpus.has_roles_from(query, filler)
   require draft.is_made_of(phrases, results), every phrase in phrases { phrase.is_sound(corpus) }
+  require draft.is_like_its_label(phrases, percent)
   claim draft.fits_the_text(phrases, results, query, filler, corpus.families)
+  claim label_fits(draft.folder, results, corpus.families, percent)
 
   prove every i, rank in draft.ranks {
     is_true_name(draft.folder.phrases[i], phrases[rank], results, query, filler, corpus.families)

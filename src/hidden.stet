@@ -44,11 +44,9 @@ pub fn uncover(
   for done, ranks in hidden {
     // This is why the subfolders needn't be found again.
     invariant are_current(folders_of(shown), subfolders, filed)
-    invariant every earlier in hidden[..done] {
-      passed = phrases[earlier[0]].owners
-      not are_left_over(passed, filed)
-        or (shown.size >= limit
-          and every at in subfolders { shown[at].folder.members.size >= passed.size })
+    invariant every phrase in phrases {
+      is_fairly_treated(phrase.owners, folders_of(shown), limit)
+        or any later in done..hidden.size { phrases[hidden[later][0]].owners == phrase.owners }
     }
 
     invariant every percent: OverlapPercent {
@@ -62,17 +60,19 @@ pub fn uncover(
     spec before = folders_of(shown)
     if shown.size < limit {
       shown.push(own_folder(ranks, phrases, corpus, results))
-      proof new_folder_disturbs_none(before, folders_of(shown), before.size)
+      proof new_folder_disturbs_none(before, folders_of(shown), before.size, phrases, limit)
     } else {
       last =
         subfolders.find_last_where(at => shown[at].folder.members.size < owners.size) else continue
 
       replaced = subfolders.remove(last)
       shown[replaced] = own_folder(ranks, phrases, corpus, results)
-      proof new_folder_disturbs_none(before, folders_of(shown), replaced)
+      proof new_folder_disturbs_none(before, folders_of(shown), replaced, phrases, limit)
     }
 
     filed.add_all(BitSet.of(owners))
+    prove is_filed(owners[0], folders_of(shown))
+    prove is_fairly_treated(owners, folders_of(shown), limit)
   }
 
   shown
@@ -104,10 +104,17 @@ fn find_subfolders(shown: [Draft]) -> List<Size> {
   sized = shown.map(draft => (draft.folder.members.size, BitSet.of(draft.folder.members)))
   var found = List<Size>()
   for at, draft in shown {
-    inner = draft.folder.members
-    if sized.any(((size, outer)) => inner.size < size and inner.all(member => outer.has(member))) {
-      found.push(at)
+    invariant is_ascending(found) and every earlier: Int {
+      lists(found, earlier)
+        == (0 <= earlier < at and is_subfolder(shown[earlier].folder, folders_of(shown)))
     }
+
+    inner = draft.folder.members
+    is_inside =
+      sized.any(((size, outer)) => inner.size < size and inner.all(member => outer.has(member)))
+    prove is_inside == any other in shown { lies_in(inner, other.folder.members) }
+    prove is_inside == is_subfolder(draft.folder, folders_of(shown))
+    if is_inside { found.push(at) }
   }
 
   found
@@ -134,7 +141,13 @@ spec fn is_added_at(before: [Folder], after: [Folder], at: Int) -> Bool {
     and every member in after[at].members { not is_filed(member, before) }
 }
 
-proof fn new_folder_disturbs_none(before: [Folder], after: [Folder], at: Int) {
+proof fn new_folder_disturbs_none(
+  before: [Folder],
+  after: [Folder],
+  at: Int,
+  phrases: [Phrase],
+  limit: Int,
+) {
   require is_added_at(before, after, at), every folder in before { folder.members.size > 0 }
   claim every position: Int {
     is_filed(position, after) == (is_filed(position, before) or lists(after[at].members, position))
@@ -142,6 +155,13 @@ proof fn new_folder_disturbs_none(before: [Folder], after: [Folder], at: Int) {
 
   claim every i, folder in after {
     is_subfolder(folder, after) == (i != at and is_subfolder(before[i], before))
+  }
+
+  claim every phrase in phrases {
+    if is_fairly_treated(phrase.owners, before, limit)
+        and (at < before.size or before.size < limit) {
+      is_fairly_treated(phrase.owners, after, limit)
+    }
   }
 
   claim every percent: OverlapPercent {

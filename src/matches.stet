@@ -2,8 +2,8 @@
 
 import ./corpus { Place, SearchResult }
 import ./folders { Draft }
-import ./phrases { Phrase }
-import ./rules { begins_at, contains, is_exact, is_reading_order }
+import ./phrases { Phrase, has_place }
+import ./rules { begins_at, contains, is_exact, is_in_bounds, is_reading_order }
 import ./spellings { begins_at_places_of }
 import ./suffix_tree { is_in_order }
 
@@ -94,13 +94,6 @@ pub spec fn is_sound(found: Match, ranks: [Size], phrases: [Phrase]) -> Bool {
     and has_its_share(found, phrases[ranks[found.phrase]].places)
 }
 
-// Whether the phrase at one of these ranks has a place in this member.
-pub spec fn has_place(member: Int, ranks: [Size], phrases: [Phrase]) -> Bool {
-  any rank in ranks {
-    rank < phrases.size and any place in phrases[rank].places { place.owner == member }
-  }
-}
-
 // Whether the match has just those of these places that are in its member, and there are some.
 pub spec fn has_its_share(found: Match, places: [Place]) -> Bool {
   found.places.size > 0 and is_reading_order(found.places) and every at: WordPlace {
@@ -122,6 +115,7 @@ pub proof fn sound_match_is_exact(
   require is_sound(found, draft.ranks, phrases)
   claim found.member < results.size
     and is_exact(found, results[found.member], draft.folder.phrases, families)
+  claim is_in_bounds(found, draft.folder, results)
 
   prove found.member < results.size
   prove every earlier in 0..found.phrase {

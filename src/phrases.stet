@@ -144,6 +144,13 @@ pub spec fn is_owner(position: Int, ranks: [Size], phrases: [Phrase]) -> Bool {
   }
 }
 
+// Whether the phrase at one of these ranks has a place in this member.
+pub spec fn has_place(member: Int, ranks: [Size], phrases: [Phrase]) -> Bool {
+  any rank in ranks {
+    rank < phrases.size and any place in phrases[rank].places { place.owner == member }
+  }
+}
+
 pub spec fn is_at(corpus: Corpus, words: [TermId], place: Place) -> Bool {
   corpus.has_room(place, words.size)
     and every offset in 0..words.size { corpus.word_at(place, offset) == words[offset] }

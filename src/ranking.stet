@@ -3,7 +3,7 @@
 import bitset { BitSet }
 
 import ./folders { Draft, folders_of }
-import ./rules { are_distinct, is_ascending, is_filed, is_ranked, lists }
+import ./rules { are_distinct, is_ascending, is_fairly_treated, is_filed, is_ranked, lists }
 
 // Sorts folders by their scores. A tie goes to the one with the better label.
 pub fn best_first(take all: List<Draft>) -> List<Draft> {
@@ -13,6 +13,14 @@ pub fn best_first(take all: List<Draft>) -> List<Draft> {
   claim every draft in old all { result.has(draft) }
   claim every percent: Int {
     if are_distinct(folders_of(old all), percent) { are_distinct(folders_of(result), percent) }
+  }
+
+  claim every owners: List<Size> {
+    every limit: Int {
+      if is_fairly_treated(owners, folders_of(old all), limit) {
+        is_fairly_treated(owners, folders_of(result), limit)
+      }
+    }
   }
 
   all.sort_by(draft => (-draft.folder.score, draft.ranks[0]))

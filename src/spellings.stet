@@ -30,7 +30,8 @@ fn spelling_at(results: [SearchResult], place: Place, size: Size) -> [Text] {
 
 // Whether the phrase is written with just these words at one of its places.
 pub spec fn is_spelling_of(name: [Text], phrase: Phrase, results: [SearchResult]) -> Bool {
-  any place in phrase.places { is_written_at(results, place, phrase.words.size, name) }
+  name.size == phrase.words.size
+    and any place in phrase.places { is_written_at(results, place, phrase.words.size, name) }
 }
 
 // Whether these words could be a label, and the results have them just where they have the phrase.
