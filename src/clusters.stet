@@ -259,7 +259,6 @@ pub proof fn ranks_describe_cluster(cluster: Cluster, ranks: [Size], phrases: [P
     }
   }
 
-  prove ranks.has(cluster.label.ranks[0])
   prove ranks[0] == cluster.label.ranks[0]
   prove every rank in ranks {
     rank < phrases.size

@@ -76,7 +76,6 @@ fn worth_listing(ranks: [Size], phrases: [Phrase], corpus: Corpus) -> List<Size>
   var listed = List<Size>(), members = BitSet.new(), used_words = Set<TermId>()
   for done, rank in ranks {
     invariant listed.first() == ranks[..done].first() and (done > 0 or used_words.is_empty())
-    invariant every kept in listed { ranks.has(kept) }
     invariant every position: Int {
       members.has(position) == is_owner(position, listed, phrases)
         and members.has(position) == is_owner(position, ranks[..done], phrases)
@@ -158,6 +157,7 @@ pub spec fn Draft.is_like_its_label(self, phrases: [Phrase], percent: Int) -> Bo
   }
 }
 
+// If the members are these phrases' owners, each has a place, and none of the label's is missing.
 proof fn owners_as_members(members: [Size], ranks: [Size], phrases: [Phrase], corpus: Corpus) {
   require ranks.size > 0
   require every rank in ranks { rank < phrases.size and phrases[rank].is_sound(corpus) }
@@ -170,7 +170,6 @@ proof fn owners_as_members(members: [Size], ranks: [Size], phrases: [Phrase], co
 
   label = phrases[ranks[0]]
   prove label.owners.has(label.places[0].owner)
-  prove every member in members { is_owner(member, ranks, phrases) }
   prove every owner in label.owners { is_owner(owner, ranks, phrases) }
   pigeonhole(label.owners, owner => owner, members)
 }

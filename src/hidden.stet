@@ -49,10 +49,6 @@ pub fn uncover(
         or any later in done..hidden.size { phrases[hidden[later][0]].owners == phrase.owners }
     }
 
-    invariant every percent: OverlapPercent {
-      if are_distinct(folders_of(old shown), percent) { are_distinct(folders_of(shown), percent) }
-    }
-
     // A better phrase's new folder may have some of these results.
     owners = phrases[ranks[0]].owners
     if not are_left_over(owners, filed) { continue }
@@ -72,7 +68,6 @@ pub fn uncover(
 
     filed.add_all(BitSet.of(owners))
     prove is_filed(owners[0], folders_of(shown))
-    prove is_fairly_treated(owners, folders_of(shown), limit)
   }
 
   shown
@@ -112,8 +107,6 @@ fn find_subfolders(shown: [Draft]) -> List<Size> {
     inner = draft.folder.members
     is_inside =
       sized.any(((size, outer)) => inner.size < size and inner.all(member => outer.has(member)))
-    prove is_inside == any other in shown { lies_in(inner, other.folder.members) }
-    prove is_inside == is_subfolder(draft.folder, folders_of(shown))
     if is_inside { found.push(at) }
   }
 
@@ -175,11 +168,6 @@ proof fn new_folder_disturbs_none(
     } by {
       disjoint_are_unlike(folder.members, after[at].members, percent)
     }
-  }
-
-  added = after[at].members
-  prove every folder in before {
-    not lists(folder.members, added[0]) and not lists(added, folder.members[0])
   }
 
   // The folder around a subfolder stays, and holds whatever that held.

@@ -58,13 +58,7 @@ pub fn filed_results(drafts: [Draft]) -> BitSet {
   }
 
   var filed = BitSet.new()
-  for done, draft in drafts {
-    invariant every position: Int {
-      filed.has(position) == is_filed(position, folders_of(drafts)[..done])
-    }
-
-    filed.add_all(BitSet.of(draft.folder.members))
-  }
+  for draft in drafts { filed.add_all(BitSet.of(draft.folder.members)) }
 
   filed
 }

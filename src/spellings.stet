@@ -161,12 +161,6 @@ proof fn spelling_names_phrase(
     same_terms_match(name, phrase.words, source, place, corpus, results)
   }
 
-  prove every place in phrase.places {
-    place.owner < results.size and contains(results[place.owner], name, corpus.families)
-  } by {
-    same_terms_match(name, phrase.words, source, place, corpus, results)
-  }
-
   prove every position, item in results {
     if contains(item, name, corpus.families) { phrase.owners.has(position) }
   } by {
