@@ -1,6 +1,4 @@
-import random
-
-import ./src/samples { folder_with, results_of, words }
+import ./src/samples { folder_with, grouped, results_of, words }
 
 const cranes = [
   "Whooping crane. A tall wading bird of the marsh",
@@ -13,8 +11,10 @@ const cranes = [
   "A wading bird in origami. Paper crane",
 ]
 
-fn grouped(texts: [Str], options: Options = Options {}) -> Grouping {
-  group(results_of(texts), words("crane"), words("a for how in of on the to"), options)
+const small_words = "a for how in of on the to"
+
+fn crane_search(options: Options = Options {}) -> Grouping {
+  grouped(cranes, options, filler: small_words)
 }
 
 fn outline(grouping: Grouping) -> List<Text> {
@@ -22,7 +22,7 @@ fn outline(grouping: Grouping) -> List<Text> {
 }
 
 test "birds, paper and machines get a folder each, and the folders overlap" {
-  expect grouped(cranes) == Grouping {
+  expect crane_search() == Grouping {
     folders: [
       Folder { phrases: [words("wading bird")], members: [0, 3, 7], score: 12 },
       Folder { phrases: [words("paper crane"), words("Origami")], members: [2, 5, 7], score: 9 },
@@ -33,23 +33,23 @@ test "birds, paper and machines get a folder each, and the folders overlap" {
 }
 
 test "the members of a folder that isn't returned are left over" {
-  expect outline(grouped(cranes, Options { max_folders: 1 }))
+  expect outline(crane_search(Options { max_folders: 1 }))
     == ["wading bird [0, 3, 7]", "[1, 2, 4, 5, 6]"]
 
-  expect outline(grouped(cranes, Options { max_folders: 0 })) == ["[0, 1, 2, 3, 4, 5, 6, 7]"]
+  expect outline(crane_search(Options { max_folders: 0 })) == ["[0, 1, 2, 3, 4, 5, 6, 7]"]
 }
 
 test "the options reach their stages" {
-  expect outline(grouped(cranes, Options { max_words: 1 }))
+  expect outline(crane_search(Options { max_words: 1 }))
     == ["wading [0, 3, 7]", "paper [2, 5, 7]", "Heavy [1, 4]", "[6]"]
 
-  expect outline(grouped(cranes, Options { min_results: 3 }))
+  expect outline(crane_search(Options { min_results: 3 }))
     == ["wading bird [0, 3, 7]", "paper crane [2, 5, 7]", "[1, 4, 6]"]
 
-  expect outline(grouped(cranes, Options { overlap_percent: 30 }))
+  expect outline(crane_search(Options { overlap_percent: 30 }))
     == ["wading bird [0, 2, 3, 5, 7]", "Heavy lifting [1, 4]", "[6]"]
 
-  expect outline(grouped(cranes, Options { max_candidates: 1 }))
+  expect outline(crane_search(Options { max_candidates: 1 }))
     == ["wading bird [0, 3, 7]", "[1, 2, 4, 5, 6]"]
 }
 
@@ -63,7 +63,8 @@ test "results with no sentences, no words or nothing in common are left over" {
 }
 
 test "results that share only filler, query words and punctuation are left over" {
-  expect outline(grouped(["The Crane , of the CRANE", "the crane , of the crane"])) == ["[0, 1]"]
+  texts = ["The Crane , of the CRANE", "the crane , of the crane"]
+  expect outline(grouped(texts, filler: small_words)) == ["[0, 1]"]
 }
 
 test "a numeral such as Ⅶ or 〇 is a word, and isn't cut from a label" {
@@ -86,31 +87,21 @@ test "a page and its copy don't outrank a topic" {
     == ["heron [2, 3, 4, 5, 6, 7, 8]", "one two three four five [0, 1]", "[]"]
 }
 
-test "long near copies don't hide another topic, whether or not they use up the candidates" {
-  var rng = random.new(1)
-  copies = List.filled_by(20, number => SearchResult {
-    sentences: [List.filled_by(300, at => if rng.below(10) == 0 { "c{number}" } else { "w{at}" })],
-  })
-
-  results = copies + results_of(List.filled(10, "heron"))
-  expect group(results, [], []).leftovers == []
-  expect group(results, [], [], Options { max_candidates: 2000 }).leftovers == []
-}
-
 test "a long label is shown whole, though only its last word says anything" {
   title = "crane of the crane in a marsh"
-  expect outline(grouped([title, title], Options { max_words: 7 })) == ["{title} [0, 1]", "[]"]
+  expect outline(grouped([title, title], Options { max_words: 7 }, filler: small_words))
+    == ["{title} [0, 1]", "[]"]
 }
 
 test "a name that's longer than the limit on words can lose both of its ends" {
-  results = results_of(List.filled(2, "The Red Badge of Courage by Stephen Crane"))
-  expect group(results, ["crane"], words("the of by")).folders
+  title = "The Red Badge of Courage by Stephen Crane"
+  expect grouped([title, title], filler: "the of by").folders
     == [folder_with(["Badge of Courage by Stephen"], [0, 1], 12)]
 }
 
 test "a tie between phrases goes to the one that the results have first" {
   (first, last) = each(("heron", "hoist"), ("hoist", "heron"))
-  expect group(results_of([first, first, last, last]), ["crane"], [], Options { max_folders: 1 })
+  expect grouped([first, first, last, last], Options { max_folders: 1 })
     == Grouping { folders: [folder_with([first], [0, 1], 4)], leftovers: [2, 3] }
 }
 
@@ -127,7 +118,7 @@ test "the defaults are those that README.md gives" {
 test "the largest limits that README.md gives work as no limit" {
   largest: Size = 1 << 56
   options = Options { max_folders: largest, max_words: largest, max_candidates: largest }
-  expect grouped(cranes, options) == grouped(cranes)
+  expect crane_search(options) == crane_search()
 }
 
 // A pattern has to list every field, so a new one would stop such a program from building.
@@ -140,7 +131,7 @@ test "a program from before families and matches can still take each record apar
     max_candidates: _,
   } = Options {}
 
-  Grouping { folders: found, leftovers: rest } = grouped(cranes, Options { max_folders })
+  Grouping { folders: found, leftovers: rest } = crane_search(Options { max_folders })
   Folder { phrases: names, members, score } = found[0]
   expect names == [words("wading bird")] and members == [0, 3, 7] and score == 12 and rest == [6]
 }

@@ -1,8 +1,6 @@
 // The search results with each word replaced by a number, so that later stages compare numbers and
 // not text.
 
-import unicode
-
 import ./word_keys { FamilyIndex, WordKey, is_punctuation, name_of }
 import ./rules { is_content, is_key_of, key_of }
 

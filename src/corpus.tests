@@ -1,3 +1,5 @@
+import unicode
+
 import ./samples { corpus_of, invisible_runs, results_of, words }
 
 fn roles(corpus: Corpus) -> List<Role> { corpus.terms.map(term => term.role) }

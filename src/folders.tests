@@ -1,11 +1,9 @@
-import ./samples { corpus_of, results_of, words }
-import ./suffix_tree
+import ./samples { corpus_of, results_of, shared_in, words }
 
 // Makes one folder of all the phrases that these results share.
 fn folder_of(texts: [Str]) -> Folder {
   corpus = corpus_of(texts)
-  nodes = suffix_tree.build(corpus, suffix_tree.Limits { max_words: 5, min_results: 2 })
-  shared = phrases.ranked(corpus, nodes)
+  shared = shared_in(corpus)
   [cluster] = clusters.merge(clusters.candidates(shared, 100), 0, proof_only(shared))
     else panic("these results should form one cluster")
 

@@ -1,10 +1,9 @@
-import ./samples { corpus_of, phrases_in, spelled }
+import ./samples { corpus_of, phrases_in, shared_in, spelled }
 
 // Lists the phrases in order, each with its score.
 fn scored(texts: [Str]) -> List<Text> {
   corpus = corpus_of(texts)
-  nodes = suffix_tree.build(corpus, suffix_tree.Limits { max_words: 5, min_results: 2 })
-  ranked(corpus, nodes).map(phrase => {
+  shared_in(corpus).map(phrase => {
     "{spelled(corpus, phrase.words).join(" ")}: {phrase.score()}"
   })
 }

@@ -2,10 +2,19 @@
 
 import unicode
 
+import /phrasefolders { Grouping, Options }
 import ./corpus { Corpus, SearchResult, TermId }
 import ./folders { Folder }
-import ./phrases { Phrase }
+import ./phrases { Phrase, ranked }
 import ./result_set { ResultSet }
+import ./suffix_tree
+
+pub const waders = [
+  "A wading bird",
+  "Tall wading birds",
+  "Herons. Rare wading birds",
+  "Stephen Crane",
+]
 
 pub fn words(text: Str) -> List<Text> { text.words().map(word => Text(word)) }
 
@@ -17,6 +26,23 @@ pub fn results_of(texts: [Str]) -> List<SearchResult> {
 // Each text is one family.
 pub fn families_of(texts: [Str]) -> List<List<Text>> { texts.map(text => words(text)) }
 
+// Groups a search for "crane", with no filler or families, unless it's told otherwise.
+pub fn grouped(
+  texts: [Str],
+  options: Options = Options {},
+  families: [Str] = [],
+  query: Str = "crane",
+  filler: Str = "",
+) -> Grouping {
+  phrasefolders.group(
+    results_of(texts),
+    words(query),
+    words(filler),
+    options,
+    families_of(families),
+  )
+}
+
 // Each text is one phrase.
 pub fn folder_with(phrases: [Str], members: [Size], score: Int) -> Folder {
   Folder { phrases: phrases.map(phrase => words(phrase)), members, score }
@@ -25,6 +51,11 @@ pub fn folder_with(phrases: [Str], members: [Size], score: Int) -> Folder {
 // The results of a search for "crane", with "the", "of" and "a" as filler.
 pub fn corpus_of(texts: [Str]) -> Corpus {
   Corpus.new(results_of(texts), words("crane"), words("the of a"))
+}
+
+// The phrases of up to five words that two or more results share, best first.
+pub fn shared_in(corpus: Corpus) -> List<Phrase> {
+  ranked(corpus, suffix_tree.build(corpus, suffix_tree.Limits { max_words: 5, min_results: 2 }))
 }
 
 // Phrases that are in these results, and have no words.

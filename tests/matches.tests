@@ -2,7 +2,7 @@
 
 import phrasefolders
 
-import /src/samples { families_of, results_of, words }
+import /src/samples { families_of, results_of, waders, words }
 
 // Describes each match as "member phrase sentence:word ...", folder by folder.
 fn matched(
@@ -29,8 +29,6 @@ fn matched(
 
   lines
 }
-
-const waders = ["A wading bird", "Tall wading birds", "Herons. Rare wading birds", "Stephen Crane"]
 
 test "a phrase is matched in any of its forms" {
   expect matched(waders, ["bird birds"])

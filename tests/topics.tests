@@ -1,12 +1,9 @@
 // Each topic gets a folder of its own.
 
-import phrasefolders { Folder, Grouping, Match, Options, WordPlace }
+import phrasefolders { Folder, Grouping, Match, Options, SearchResult, WordPlace }
+import random
 
-import /src/samples { families_of, folder_with, results_of, words }
-
-fn grouped(texts: [Str], options: Options = Options {}) -> Grouping {
-  phrasefolders.group(results_of(texts), ["crane"], [], options)
-}
+import /src/samples { families_of, folder_with, grouped, results_of, words }
 
 const birds_and_machines = [
   "wading bird. photos",
@@ -154,6 +151,17 @@ test "there are no more folders than the limit on candidates" {
     folders: [Folder { phrases: [words("wire rope")], members: [0, 2, 3], score: 12 }],
     leftovers: [1, 4, 5],
   }
+}
+
+test "long near copies don't hide another topic, whether or not they use up the candidates" {
+  var rng = random.new(1)
+  copies = List.filled_by(20, number => SearchResult {
+    sentences: [List.filled_by(300, at => if rng.below(10) == 0 { "c{number}" } else { "w{at}" })],
+  })
+
+  results = copies + results_of(List.filled(10, "heron"))
+  expect phrasefolders.group(results, [], []).leftovers == []
+  expect phrasefolders.group(results, [], [], Options { max_candidates: 2000 }).leftovers == []
 }
 
 test "near copies with a phrase for every set of them don't hide another topic" {
