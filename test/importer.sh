@@ -7,15 +7,17 @@ package=$PWD
 project=$(mktemp -d)
 trap 'rm -rf "$project"' EXIT
 
-# Prints the README's block of code in this language.
-readme_block() {
-  sed -n "/^\`\`\`$1\$/,/^\`\`\`\$/p" "$package/README.md" | sed '1d;$d'
+# Prints the README's blocks of code in this language, one after another.
+readme_blocks() {
+  sed -n "/^\`\`\`$1\$/,/^\`\`\`\$/p" "$package/README.md" | grep -v '^```'
 }
 
 cd "$project"
 stet new . tool empty
 stet add "$package" local/phrasefolders
-{ printf 'must not panic\n\n'; readme_block stet; } > src/main.stet
+
+# The later examples go at the end of the first one's main, so its closing brace moves after them.
+{ printf 'must not panic\n\n'; readme_blocks stet | grep -v '^}$'; echo '}'; } > src/main.stet
 
 cat >> src/main.stet <<'END'
 
@@ -67,5 +69,5 @@ pub fn show_sidebar(
 }
 END
 
-[ "$(stet run src/main.stet)" = "$(readme_block text)" ]
+[ "$(stet run src/main.stet)" = "$(readme_blocks text)" ]
 if [ "${1:-}" = --prove ]; then stet prove; fi
