@@ -7,68 +7,73 @@ import ./suffix_tree
 import ./word_keys { WordKey }
 
 // Whether no content word is in as many as `count` results.
-pub spec fn none_is_shared(text: Corpus, count: Int) -> Bool {
-  every id, term in text.terms {
-    term.role != :content or not suffix_tree.is_shared(text, id, count)
+pub spec fn none_is_shared(corpus: Corpus, count: Int) -> Bool {
+  every id, term in corpus.terms {
+    term.role != :content or not suffix_tree.is_shared(corpus, id, count)
   }
 }
 
 pub proof fn no_word_is_shared(
-  text: Corpus,
+  corpus: Corpus,
   results: [SearchResult],
   count: Size,
   query: [Text],
   filler: [Text],
 ) {
-  require text.stands_for(results), text.has_roles_from(query, filler), count > 0
+  require corpus.stands_for(results), corpus.has_roles_from(query, filler), count > 0
   claim every key: WordKey {
     every positions: List<Size> {
-      if none_is_shared(text, count)
-          and is_content(key, query, filler, text.families)
-          and all_have(results, positions, key, text.families) {
+      if none_is_shared(corpus, count)
+          and is_content(key, query, filler, corpus.families)
+          and all_have(results, positions, key, corpus.families) {
         positions.size < count
       }
     }
   } by {
-    if positions.size > 0 { key_has_term(text, results, positions, key) }
+    if positions.size > 0 { key_has_term(corpus, results, positions, key) }
   }
 }
 
-proof fn key_has_term(text: Corpus, results: [SearchResult], positions: List<Size>, key: WordKey) {
-  require text.stands_for(results),
+proof fn key_has_term(
+  corpus: Corpus,
+  results: [SearchResult],
+  positions: List<Size>,
+  key: WordKey,
+) {
+  require corpus.stands_for(results),
     positions.size > 0,
-    all_have(results, positions, key, text.families)
-  claim any id in 0..text.terms.size {
-    text.terms[id].key == key and every position in positions {
-      any place: Place { place.owner == position and text.word_at(place, 0) == id }
+    all_have(results, positions, key, corpus.families)
+  claim any id in 0..corpus.terms.size {
+    corpus.terms[id].key == key and every position in positions {
+      any place: Place { place.owner == position and corpus.word_at(place, 0) == id }
     }
   }
 
   prove every position in positions {
     any place: Place {
       place.owner == position
-        and text.has_room(place, 1)
-        and text.terms[text.word_at(place, 0)].key == key
+        and corpus.has_room(place, 1)
+        and corpus.terms[corpus.word_at(place, 0)].key == key
     }
   } by {
-    key_has_place(text, results, position, key)
+    key_has_place(corpus, results, position, key)
   }
 }
 
-proof fn key_has_place(text: Corpus, results: [SearchResult], owner: Size, key: WordKey) {
-  require text.stands_for(results), owner < results.size
-  require any sentence in results[owner].sentences { is_key_of(key, sentence, text.families) }
+proof fn key_has_place(corpus: Corpus, results: [SearchResult], owner: Size, key: WordKey) {
+  require corpus.stands_for(results), owner < results.size
+  require any sentence in results[owner].sentences { is_key_of(key, sentence, corpus.families) }
   claim any place: Place {
     place.owner == owner
-      and text.has_room(place, 1)
-      and text.terms[text.word_at(place, 0)].key == key
+      and corpus.has_room(place, 1)
+      and corpus.terms[corpus.word_at(place, 0)].key == key
   }
 
   prove every sentence, words in results[owner].sentences {
     every start in 0..words.size {
       place = Place { owner, sentence, start }
-      text.has_room(place, 1)
-        and text.terms[text.word_at(place, 0)].key == key_of(words[start], text.families)
+      corpus.has_room(place, 1)
+        and corpus.terms[corpus.word_at(place, 0)].key == key_of(words[start], corpus.families)
     }
   }
 }
