@@ -39,7 +39,10 @@ pub fn uncover(
     if are_distinct(folders_of(old shown), percent) { are_distinct(folders_of(result), percent) }
   }
 
+  // `subfolders` has the positions of those that can still give way, with the lowest-ranked last.
   var filed = filed_results(shown), subfolders = find_subfolders(shown)
+
+  // These come best first, and none is left out, since there can't be more lists than phrases.
   hidden = by_results(phrases, phrase => are_left_over(phrase.owners, filed), phrases.size)
   for done, ranks in hidden {
     // This is why the subfolders needn't be found again.
@@ -134,6 +137,7 @@ spec fn is_added_at(before: [Folder], after: [Folder], at: Int) -> Bool {
     and every member in after[at].members { not is_filed(member, before) }
 }
 
+// Such a change files the new members, and keeps every rule that held of the other folders.
 proof fn new_folder_disturbs_none(
   before: [Folder],
   after: [Folder],
