@@ -195,7 +195,9 @@ fn is_mostly_same(a: ResultSet, b: ResultSet, percent: OverlapPercent) -> Bool {
   claim result == share_most(a.items(), b.items(), percent)
   claim result == share_most(b.items(), a.items(), percent)
 
-  a.count_shared(b) * 100 > max(a.count(), b.count()) * percent
+  // Most pairs fail the first test, which saves counting the second set.
+  shared = a.count_shared(b)
+  shared * 100 > a.count() * percent and shared * 100 > b.count() * percent
 }
 
 // Whether each of the candidate's phrases is in all of its owners, and in no other result.

@@ -17,6 +17,8 @@ pub fn usual_spelling(phrase: Phrase, results: [SearchResult]) -> List<Text> {
   var counts = Map<List<Text>, Int>()
   for place in phrase.places { counts.increment(spelling_at(results, place, size)) }
 
+  if counts.size == 1 { return spelling_at(results, phrase.places[0], size) }
+
   usual = phrase.places.max_by(place => counts[spelling_at(results, place, size)]) else never
 
   spelling_at(results, usual, size)
